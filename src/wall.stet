@@ -1,0 +1,50 @@
+// Times as the clock on the team's wall shows them. A schedule is written and flattened in these,
+// where every day has 24 hours, so a 09:00 handover stays at 09:00 when the clocks change.
+import time
+
+pub const minutes_per_day = 24 * 60
+pub const minutes_per_week = 7 * minutes_per_day
+
+// Minutes since the wall clock showed 1970-01-01 00:00. The range is that of a `time.Date`.
+pub type Minute = Int where -719_528 * minutes_per_day <= it < 2_932_897 * minutes_per_day
+
+// A date and a time of day, written as "2027-03-01 09:00".
+pub data WallTime { minute: Minute }
+
+// The minutes from `from` up to `until`, which isn't included.
+pub data Span { from: WallTime, until: WallTime }
+  where from.minute < until.minute, "must end after it starts"
+
+pub fn start_of(date: time.Date) -> WallTime {
+  WallTime { minute: date.day_number() * minutes_per_day }
+}
+
+pub fn WallTime.date(self) -> time.Date {
+  time.Date.from_day_number(@minute.floor_div(minutes_per_day))
+}
+
+pub WallTime is Shown, FromText {
+  misfit = "must be a date and a time, such as 2027-03-01 09:00"
+
+  fn text(self) -> Text { "{@date()} {format_time_of_day(@minute)}" }
+
+  fn read(text: Str) -> WallTime? {
+    (date, time_of_day) = text.cut(' ')
+    midnight = start_of(try time.Date.parse(date))
+    WallTime { minute: midnight.minute + try parse_time_of_day(try time_of_day) }
+  }
+}
+
+pub fn Span.has(self, minute: Int) -> Bool { @from.minute <= minute < @until.minute }
+
+// Reads HH:MM as the minutes since midnight.
+fn parse_time_of_day(text: Str) -> Int? {
+  if text.size != "HH:MM".size { return none }
+  parsed = try time.TimeOfDay.parse(text)
+  parsed.hour * 60 + parsed.minute
+}
+
+fn format_time_of_day(minute: Int) -> Text {
+  since_midnight = minute.floor_mod(minutes_per_day)
+  "{(since_midnight / 60).zero_pad(2)}:{(since_midnight % 60).zero_pad(2)}"
+}
