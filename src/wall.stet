@@ -38,13 +38,13 @@ pub WallTime is Shown, FromText {
 pub fn Span.has(self, minute: Int) -> Bool { @from.minute <= minute < @until.minute }
 
 // Reads HH:MM as the minutes since midnight.
-fn parse_time_of_day(text: Str) -> Int? {
+pub fn parse_time_of_day(text: Str) -> Int? {
   if text.size != "HH:MM".size { return none }
   parsed = try time.TimeOfDay.parse(text)
   parsed.hour * 60 + parsed.minute
 }
 
-fn format_time_of_day(minute: Int) -> Text {
+pub fn format_time_of_day(minute: Int) -> Text {
   since_midnight = minute.floor_mod(minutes_per_day)
   "{(since_midnight / 60).zero_pad(2)}:{(since_midnight % 60).zero_pad(2)}"
 }
