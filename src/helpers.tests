@@ -1,4 +1,5 @@
 // Short ways to write the values that tests need.
+import ./layers { Layer, Names, TurnLength }
 import ./wall { Minute, Span, WallTime }
 import ./week { WeekTime, Window }
 
@@ -15,3 +16,13 @@ pub fn window(from: Str, until: Str) -> Window {
 }
 
 fn week_time(text: Str) -> WeekTime { WeekTime.read(text) else panic("a test's time is valid") }
+
+// Hands over on Mondays at 09:00, from 2027-03-01.
+pub fn weekly(take people: Names) -> Layer {
+  Layer { people, starts: wall_time("2027-03-01 09:00"), turn: TurnLength { hours: 7 * 24 } }
+}
+
+// Runs from Friday 18:00 to Monday 09:00, with the first weekend on 2027-03-05.
+pub fn weekends(take people: Names) -> Layer {
+  Layer { ..weekly(people), only: [window("Fri 18:00", "Mon 09:00")] }
+}
