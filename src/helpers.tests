@@ -1,4 +1,5 @@
 // Short ways to write the values that tests need.
+import ./cover { Cover }
 import ./layers { Layer, Names, TurnLength }
 import ./wall { Minute, Span, WallTime }
 import ./week { WeekTime, Window }
@@ -25,4 +26,12 @@ pub fn weekly(take people: Names) -> Layer {
 // Runs from Friday 18:00 to Monday 09:00, with the first weekend on 2027-03-05.
 pub fn weekends(take people: Names) -> Layer {
   Layer { ..weekly(people), only: [window("Fri 18:00", "Mon 09:00")] }
+}
+
+// Gives "Ann/Bo" for a first and a second, "Ann" for a first alone, or the reason for a gap.
+pub fn describe(cover: Cover) -> Text {
+  match cover {
+    :covered(crew) => if crew.second is some(second) { "{crew.first}/{second}" } else { crew.first }
+    :uncovered(gap) => gap.name
+  }
 }

@@ -61,8 +61,14 @@ pub fn Layer.next_change(self, now: Minute) -> Int {
   if @ends is some(end) { next = min(next, end.minute) }
   for window in @only { next = min(next, window.next_change(now)) }
 
-  prove every later: Minute { if now <= later < next { @turns_before(later) == @turns_before(now) } }
-  prove every later: Minute { if now <= later < next { @applies_at(later) == @applies_at(now) } }
+  prove every later: Minute {
+    if now <= later < next { @turns_before(later) == @turns_before(now) }
+  }
+
+  prove every later: Minute {
+    if now <= later < next { @applies_at(later) == @applies_at(now) }
+  }
+
   next
 }
 
