@@ -37,6 +37,13 @@ pub WallTime is Shown, FromText {
 
 pub fn Span.has(self, minute: Int) -> Bool { @from.minute <= minute < @until.minute }
 
+// Returns the first minute after `now` at which the span starts or ends, or the largest Int if it's
+// over.
+pub fn Span.next_change(self, now: Minute) -> Int {
+  if now < @from.minute { return @from.minute }
+  if now < @until.minute { @until.minute } else { Int.max_value() }
+}
+
 // Reads HH:MM as the minutes since midnight.
 pub fn parse_time_of_day(text: Str) -> Int? {
   if text.size != "HH:MM".size { return none }

@@ -1,0 +1,49 @@
+// Flattens a schedule into stretches of wall-clock time.
+import ./cover { Cover }
+import ./schedule { Schedule }
+import ./wall { Minute, Span, WallTime }
+
+pub data Stretch { during: Span, cover: Cover }
+
+// Says that the stretches run end to end, from one minute up to another.
+pub spec fn run_end_to_end(stretches: [Stretch], from: Int, until: Int) -> Bool {
+  if stretches.size == 0 { return from == until }
+
+  stretches[0].during.from.minute == from
+    and stretches[stretches.size - 1].during.until.minute == until
+    and every i in 1..stretches.size { stretches[i - 1].during.until == stretches[i].during.from }
+}
+
+// Cuts the period wherever anything in the schedule starts or ends, so neighbors may have the same
+// cover.
+pub fn flatten(schedule: Schedule, period: Span) -> List<Stretch> {
+  claim run_end_to_end(result, period.from.minute, period.until.minute)
+  claim every minute: Minute {
+    result.count(stretch => stretch.during.has(minute)) == if period.has(minute) { 1 } else { 0 }
+  }
+
+  claim every stretch in result {
+    every minute: Minute {
+      if schedule.cover_at(minute) returns due {
+        if stretch.during.has(minute) { stretch.cover == due }
+      }
+    }
+  }
+
+  var stretches = List<Stretch>(), from = period.from
+  while from.minute < period.until.minute {
+    invariant every stretch in stretches {
+      every minute: Minute {
+        if schedule.cover_at(minute) returns due {
+          if stretch.during.has(minute) { stretch.cover == due }
+        }
+      }
+    }
+
+    until = WallTime { minute: min(schedule.next_change(from.minute), period.until.minute) }
+    stretches.push(Stretch { during: Span { from, until }, cover: schedule.cover_at(from.minute) })
+    from = until
+  }
+
+  stretches
+}
