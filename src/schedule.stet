@@ -1,12 +1,14 @@
 // The layers and the one-off changes to them, and who that puts on call in any one minute.
 import ./cover { Cover, Policy }
 import ./layers { Layer, Name }
+import ./swaps { Swap, replacement }
 import ./wall { Minute, Span }
 
 pub data Absence { person: Name, during: Span }
 
 pub data Schedule {
-  layers: List<Layer>,  // From the top down.
+  layers: List<Layer>,     // From the top down.
+  swaps: List<Swap> = [],  // Those that overlap are made in this order.
   absences: List<Absence> = [],
   when_absent: Policy,
 }
@@ -16,7 +18,25 @@ pub fn Schedule.cover_at(self, minute: Minute) -> Cover {
     if absence.during.has(minute) { not result.calls(absence.person) }
   }
 
-  cover.choose(@lines_at(minute), @absent_at(minute), @when_absent)
+  // Swaps come first, so that someone who is swapped in while absent is skipped like anyone else.
+  lines = swapped(@lines_at(minute), @swaps_at(minute))
+  cover.choose(lines, @absent_at(minute), @when_absent)
+}
+
+// Taking a swap out of a schedule changes no minute outside that swap, before it or after it.
+pub proof fn a_swap_shifts_no_other_turn(
+  with_swap: Schedule,
+  without: Schedule,
+  index: Size,
+  minute: Minute,
+) {
+  require index < with_swap.swaps.size and without.swaps == with_swap.swaps.without(index)
+  require with_swap == Schedule { ..without, swaps: with_swap.swaps }
+  require not with_swap.swaps[index].during.has(minute)
+
+  claim with_swap.cover_at(minute) == without.cover_at(minute)
+
+  prove with_swap.swaps_at(minute) == without.swaps_at(minute)
 }
 
 // Returns a minute after `now`, before which the cover stays the same.
@@ -28,9 +48,11 @@ pub fn Schedule.next_change(self, now: Minute) -> Int {
 
   var next = Int.max_value()
   for layer in @layers { next = min(next, layer.next_change(now)) }
+  for swap in @swaps { next = min(next, swap.during.next_change(now)) }
   for absence in @absences { next = min(next, absence.during.next_change(now)) }
 
   prove every layer in @layers { next <= layer.next_change(now) }
+  prove every swap in @swaps { next <= swap.during.next_change(now) }
   prove every absence in @absences { next <= absence.during.next_change(now) }
   prove every later: Minute {
     if now <= later < next { @lines_at(later) == @lines_at(now) }
@@ -48,6 +70,14 @@ pub fn Schedule.next_change(self, now: Minute) -> Int {
     }
   }
 
+  prove every later: Minute {
+    if now <= later < next { @swaps_at(later) == @swaps_at(now) }
+  } by {
+    if now <= later < next {
+      filter_same(@swaps, swap => swap.during.has(later), swap => swap.during.has(now))
+    }
+  }
+
   next
 }
 
@@ -55,6 +85,14 @@ fn Schedule.lines_at(self, minute: Minute) -> List<List<Name>> {
   @layers.map(layer => layer.line_at(minute))
 }
 
+fn Schedule.swaps_at(self, minute: Minute) -> List<Swap> {
+  @swaps.filter(swap => swap.during.has(minute))
+}
+
 fn Schedule.absent_at(self, minute: Minute) -> List<Name> {
   @absences.filter(absence => absence.during.has(minute)).map(absence => absence.person)
+}
+
+fn swapped(lines: [List<Name>], swaps: [Swap]) -> List<List<Name>> {
+  lines.map(line => line.map(person => replacement(person, swaps)))
 }

@@ -1,0 +1,51 @@
+import ./helpers { at, describe, span, weekends, weekly }
+
+const usual = Schedule {
+  layers: [weekends(["Dee", "Eve"]), weekly(["Ann", "Bo", "Cy"])],
+  when_absent: :next_in_rotation,
+}
+
+const first_week = span("2027-03-01 09:00", "2027-03-08 09:00")
+
+fn swapping(pairs: [(Name, Name)]) -> Schedule {
+  Schedule { ..usual, swaps: pairs.map(between => Swap { between, during: first_week }) }
+}
+
+fn who(schedule: Schedule, time: Str) -> Text { describe(schedule.cover_at(at(time))) }
+
+test "a swap puts one person in the other's place, whichever is named first" {
+  expect who(swapping([("Ann", "Cy")]), "2027-03-02 12:00") == "Cy/Bo"
+  expect who(swapping([("Cy", "Ann")]), "2027-03-02 12:00") == "Cy/Bo"
+  expect who(swapping([("Bo", "Guest")]), "2027-03-02 12:00") == "Ann/Guest"
+}
+
+test "someone who swaps with their backup becomes the backup" {
+  expect who(swapping([("Ann", "Bo")]), "2027-03-02 12:00") == "Bo/Ann"
+}
+
+test "a swap applies in every layer" {
+  schedule = swapping([("Ann", "Dee")])
+  expect who(schedule, "2027-03-02 12:00") == "Dee/Bo"
+  expect who(schedule, "2027-03-06 12:00") == "Ann/Eve"
+}
+
+test "a place that was swapped can be swapped again" {
+  expect who(swapping([("Ann", "Cy"), ("Cy", "Eve")]), "2027-03-02 12:00") == "Eve/Bo"
+}
+
+test "the turns after a swap are the usual ones" {
+  schedule = swapping([("Ann", "Cy")])
+  expect who(schedule, "2027-03-08 09:00") == "Bo/Cy"
+  expect who(schedule, "2027-03-15 09:00") == "Cy/Ann"
+}
+
+test "someone who is swapped in while absent is skipped" {
+  away = Absence { person: "Cy", during: first_week }
+  expect who(Schedule { ..swapping([("Ann", "Cy")]), absences: [away] }, "2027-03-02 12:00")
+    == "Bo/Ann"
+}
+
+test "a swap puts nobody on call where no layer applies" {
+  expect who(Schedule { ..swapping([("Ann", "Cy")]), layers: [] }, "2027-03-02 12:00")
+    == "no_rotation"
+}

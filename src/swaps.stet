@@ -1,0 +1,19 @@
+// One-off swaps. A swap renames people in the layers' lines while it lasts, and the layers never
+// hear of it.
+import ./layers { Name }
+import ./wall { Span }
+
+// Each of the two takes whatever place the other would have had, if any.
+pub data Swap { between: (Name, Name), during: Span }
+  where between.0 != between.1, "must be between two different people"
+
+// Returns who ends up in this person's place, once the swaps have been made in order.
+pub fn replacement(person: Name, swaps: [Swap]) -> Name {
+  var holder = person
+  for swap in swaps {
+    (one, other) = swap.between
+    if holder == one { holder = other } else if holder == other { holder = one }
+  }
+
+  holder
+}
