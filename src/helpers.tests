@@ -1,4 +1,6 @@
 // Short ways to write the values that tests need.
+import tzdata
+import zone { Zone }
 import ./cover { Cover }
 import ./layers { Layer, Names, TurnLength }
 import ./wall { Minute, Span, WallTime }
@@ -35,3 +37,6 @@ pub fn describe(cover: Cover) -> Text {
     :uncovered(gap) => gap.name
   }
 }
+
+// In 2027, London skips 01:00 to 02:00 on March 28, and repeats that hour on October 31.
+pub fn london() -> Zone { tzdata.load("Europe/London") else panic("London has a zone") }
