@@ -44,6 +44,18 @@ pub fn Span.next_change(self, now: Minute) -> Int {
   if now < @until.minute { @until.minute } else { Int.max_value() }
 }
 
+pub fn Span.split_at_midnight(self) -> List<Span> {
+  var parts = List<Span>(), from = @from
+  while from.minute < @until.minute {
+    next_midnight = start_of(from.date()).minute + minutes_per_day
+    until = WallTime { minute: min(next_midnight, @until.minute) }
+    parts.push(Span { from, until })
+    from = until
+  }
+
+  parts
+}
+
 // Reads HH:MM as the minutes since midnight.
 pub fn parse_time_of_day(text: Str) -> Int? {
   if text.size != "HH:MM".size { return none }

@@ -19,3 +19,8 @@ test "a span has its first minute, and not the one where it ends" {
   expect morning.has(at("2027-03-01 09:00")) and morning.has(at("2027-03-01 11:59"))
   expect not morning.has(at("2027-03-01 08:59")) and not morning.has(at("2027-03-01 12:00"))
 }
+
+test "a span is split at each midnight inside it" {
+  expect span("1969-12-30 18:00", "1970-01-01 00:00").split_at_midnight()
+    == [span("1969-12-30 18:00", "1969-12-31 00:00"), span("1969-12-31 00:00", "1970-01-01 00:00")]
+}
