@@ -1,0 +1,102 @@
+// Prices each person's time on call, and works out their share of the holidays.
+import time
+import zone { Zone }
+import ./layers { Name }
+import ./standby { Calendar, Standby, TimeSpent }
+import ./timeline { Stretch }
+import ./week { Weekday }
+
+pub type Money = Decimal(2)
+pub type Percent = Decimal(1)
+pub type FineMoney = Decimal(4)
+pub type HourlyRate = FineMoney where it >= 0, "can't be negative"
+
+pub data Rates { weekday: HourlyRate, weekend: HourlyRate, holiday: HourlyRate }
+
+pub data Terms {
+  first: Rates,
+  second: Rates,
+  weekend_days: List<Weekday> = [:saturday, :sunday],
+  holidays: List<time.Date> = [],
+}
+
+// How much of the period's holiday time someone spent in each role.
+pub data HolidayShare { first: Percent, second: Percent }
+
+pub data Statement {
+  person: Name,
+  standby: Standby,
+  pay: Money,
+  holiday_share: HolidayShare?,  // None if the period has no holidays.
+}
+
+pub data PayTooLarge { person: Name }
+
+PayTooLarge is Shown {
+  fn text(self) -> Text { "the pay for {@person} is too large to work out" }
+}
+
+// A rate's units are hundredths of a cent an hour, so seconds times those come to this in a cent.
+const price_units_per_cent = 3600 * 100
+
+// Returns a statement for each of `people`, in that order, even if they were never on call.
+pub fn statements(
+  people: [Name],
+  stretches: [Stretch],
+  terms: Terms,
+  in_zone: Zone,
+) -> List<Statement> {
+  calendar = Calendar { weekend: Set.of(terms.weekend_days), holidays: Set.of(terms.holidays) }
+  totals = standby.tally(stretches, calendar, in_zone)
+  people.map(person => {
+    on_call = totals.by_person.get(person) else Standby {}
+    Statement {
+      person,
+      standby: on_call,
+      pay: pay_for(on_call, terms) else fail PayTooLarge { person },
+      holiday_share: holiday_share(on_call, totals.whole_period.holiday),
+    }
+  })
+}
+
+// Rounds once, on the total, with half a cent going to the person. Returns none if the amount
+// doesn't fit in Money.
+fn pay_for(on_call: Standby, terms: Terms) -> Money? {
+  spec earned = earnings(on_call.first, terms.first) + earnings(on_call.second, terms.second)
+
+  claim if result is some(paid) { -180_000 < paid.units * 360_000 - earned <= 180_000 }
+  claim if 0 <= earned <= Int.max_value() * 360_000 { result is not none }
+
+  exact = price(on_call.first, terms.first) + price(on_call.second, terms.second)
+  cents = (exact + price_units_per_cent / 2).floor_div(price_units_per_cent)
+  Money.units(try Int.of(cents))
+}
+
+// What's owed before any rounding, in 360,000ths of a cent.
+spec fn earnings(spent: TimeSpent, rates: Rates) -> Int {
+  spent.weekday.seconds() * rates.weekday.units
+    + spent.weekend.seconds() * rates.weekend.units
+    + spent.holiday.seconds() * rates.holiday.units
+}
+
+fn price(spent: TimeSpent, rates: Rates) -> i128 {
+  price_at(rates.weekday, spent.weekday)
+    + price_at(rates.weekend, spent.weekend)
+    + price_at(rates.holiday, spent.holiday)
+}
+
+fn price_at(rate: HourlyRate, length: Duration) -> i128 { i128(rate.units) * length.seconds() }
+
+fn holiday_share(on_call: Standby, all_holidays: Duration) -> HolidayShare? {
+  if all_holidays == 0s { return none }
+
+  HolidayShare {
+    first: percent(on_call.first.holiday, all_holidays),
+    second: percent(on_call.second.holiday, all_holidays),
+  }
+}
+
+fn percent(part: Duration, whole: Duration) -> Percent {
+  Percent.from_ratio(100 * part.seconds(), whole.seconds(), :half_up)
+    else panic("a share is at most 100%")
+}
