@@ -40,3 +40,11 @@ pub fn describe(cover: Cover) -> Text {
 
 // In 2027, London skips 01:00 to 02:00 on March 28, and repeats that hour on October 31.
 pub fn london() -> Zone { tzdata.load("Europe/London") else panic("London has a zone") }
+
+pub const example: [u8] = embed "../examples/team.json"
+
+// Returns the example team's file with one part of it changed.
+pub fn example_with(part: Str, replacement: Str) -> List<u8> {
+  if not example.contains(part) { panic("the example has that part") }
+  example.replace(part, replacement)
+}

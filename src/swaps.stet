@@ -7,6 +7,11 @@ import ./wall { Span }
 pub data Swap { between: (Name, Name), during: Span }
   where between.0 != between.1, "must be between two different people"
 
+pub fn Swap.undoes(self, other: Swap) -> Bool {
+  @during.overlaps(other.during)
+    and (@between == other.between or (@between.1, @between.0) == other.between)
+}
+
 // Returns who ends up in this person's place, once the swaps have been made in order.
 pub fn replacement(person: Name, swaps: [Swap]) -> Name {
   var holder = person

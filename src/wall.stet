@@ -37,6 +37,10 @@ pub WallTime is Shown, FromText {
 
 pub fn Span.has(self, minute: Int) -> Bool { @from.minute <= minute < @until.minute }
 
+pub fn Span.overlaps(self, other: Span) -> Bool {
+  @from.minute < other.until.minute and other.from.minute < @until.minute
+}
+
 // Returns the first minute after `now` at which the span starts or ends, or the largest Int if it's
 // over.
 pub fn Span.next_change(self, now: Minute) -> Int {
