@@ -1,0 +1,54 @@
+// The library's entry point. It uses no ports.
+//
+//     report = oncall.report(team.from_json(source), period)
+import zone { Zone }
+import ./clock { moment_of }
+import ./cover { Gap }
+import ./pay { Statement }
+import ./shifts { Shift }
+import ./team { Team }
+import ./timeline
+import ./wall { Span }
+
+pub data Uncovered { from: Moment, until: Moment, reason: Gap }
+
+pub data Report {
+  zone: Zone,
+  timeline: List<Shift>,
+  uncovered: List<Uncovered>,   // The timeline's shifts that have nobody on call.
+  statements: List<Statement>,  // In the order of the team's people.
+}
+
+pub fn report(team: Team, period: Span) -> Report {
+  claim if succeeds {
+    shifts.fill(
+      result.timeline,
+      moment_of(period.from, result.zone),
+      moment_of(period.until, result.zone),
+    )
+  }
+
+  claim if succeeds {
+    every shift in result.timeline {
+      if shift.cover is :uncovered(reason) {
+        result.uncovered.has(Uncovered { from: shift.from, until: shift.until, reason })
+      }
+    }
+  }
+
+  team.validate()
+  in_zone = team.time_zone()
+  stretches = timeline.flatten(team.schedule, period)
+  real_shifts = shifts.in_real_time(stretches, moment_of(period.from, in_zone), in_zone)
+  Report {
+    zone: in_zone,
+    timeline: real_shifts,
+    uncovered: real_shifts.filter_map(as_uncovered),
+    statements: pay.statements(team.people, stretches, team.pay, in_zone),
+  }
+}
+
+fn as_uncovered(shift: Shift) -> Uncovered? {
+  :uncovered(reason) = shift.cover else return none
+  Uncovered { from: shift.from, until: shift.until, reason }
+}

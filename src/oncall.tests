@@ -1,0 +1,30 @@
+import ./helpers { describe, example, span }
+
+const easter = span("2027-03-26 00:00", "2027-03-30 00:00")
+
+test "the example's Easter weekend has a timeline, a gap and everyone's pay" {
+  found = report(team.from_json(example), easter)
+  expect found.timeline.map(
+    shift => "{found.zone.format("%a %R", shift.from)} {describe(shift.cover)}"
+  )
+    == [
+      "Fri 00:00 Cy/Ann",
+      "Fri 18:00 Eve/Dee",
+      "Sat 00:00 Dee",
+      "Sun 12:00 all_absent",
+      "Sun 18:00 Dee",
+      "Mon 00:00 Eve/Dee",
+      "Mon 09:00 Ann/Bo",
+    ]
+  expect found.uncovered.map(gap => (gap.until - gap.from, gap.reason)) == [(6h, Gap.all_absent)]
+
+  // Dee is first for 41 weekend hours, since the clocks go forward, and second for 15 holiday
+  // hours.
+  expect found.statements.map(statement => "{statement.person} {statement.pay}")
+    == ["Ann 97.50", "Bo 18.75", "Cy 90.00", "Dee 141.75", "Eve 75.00"]
+}
+
+test "a team that is built in code is checked too" {
+  short_handed = Team { ..team.from_json(example), people: ["Ann", "Bo", "Cy", "Dee"] }
+  expect report(short_handed, easter) fails team.Problem.unknown_person("Eve", "layers[0]")
+}
