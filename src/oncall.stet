@@ -1,6 +1,7 @@
 // The library's entry point. It uses no ports.
 //
 //     report = oncall.report(team.from_json(source), period)
+import time
 import zone { Zone }
 import ./clock { moment_of }
 import ./cover { Gap }
@@ -17,6 +18,12 @@ pub data Report {
   timeline: List<Shift>,
   uncovered: List<Uncovered>,   // The timeline's shifts that have nobody on call.
   statements: List<Statement>,  // In the order of the team's people.
+}
+
+pub data OutsideCalendar {}
+
+OutsideCalendar is Shown {
+  fn text(self) -> Text { "the period has to be within the years 0 to 9999 in UTC" }
 }
 
 pub fn report(team: Team, period: Span) -> Report {
@@ -38,8 +45,13 @@ pub fn report(team: Team, period: Span) -> Report {
 
   team.validate()
   in_zone = team.time_zone()
+  (start, end) = (moment_of(period.from, in_zone), moment_of(period.until, in_zone))
+
+  // Any other moment would be printed as the nearest one that has a date.
+  if start.ms() < time.min_millis or end.ms() > time.max_millis { fail OutsideCalendar {} }
+
   stretches = timeline.flatten(team.schedule, period)
-  real_shifts = shifts.in_real_time(stretches, moment_of(period.from, in_zone), in_zone)
+  real_shifts = shifts.in_real_time(stretches, start, in_zone)
   Report {
     zone: in_zone,
     timeline: real_shifts,

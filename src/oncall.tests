@@ -28,3 +28,20 @@ test "a team that is built in code is checked too" {
   short_handed = Team { ..team.from_json(example), people: ["Ann", "Bo", "Cy", "Dee"] }
   expect report(short_handed, easter) fails team.Problem.unknown_person("Eve", "layers[0]")
 }
+
+test "a period that leaves the calendar in UTC is refused" {
+  in_tokyo = Team { ..team.from_json(example), zone: "Asia/Tokyo" }
+  in_denver = Team { ..in_tokyo, zone: "America/Denver" }
+  first_day = span("0000-01-01 00:00", "0000-01-02 00:00")
+  last_day = span("9999-12-31 00:00", "9999-12-31 23:59")
+  expect report(in_tokyo, first_day) fails OutsideCalendar {}
+  expect report(in_denver, last_day) fails OutsideCalendar {}
+  expect report(in_denver, first_day).timeline.size == 1
+    and report(in_tokyo, last_day).timeline.size == 2
+}
+
+test "a day that the clocks skip has no timeline and no pay" {
+  in_samoa = Team { ..team.from_json(example), zone: "Pacific/Apia" }
+  found = report(in_samoa, span("2011-12-30 00:00", "2011-12-31 00:00"))
+  expect found.timeline.is_empty() and found.statements.all(statement => statement.pay == 0)
+}

@@ -1,0 +1,63 @@
+// These tests run the real main on a simulated machine.
+import json
+import server/scenarios { CommandResult, run_command }
+import ./helpers { example, example_with }
+
+with scenarios
+
+const example_report: [u8] = embed "../examples/report.txt"
+
+fn with_files(scene: fn()) {
+  typo = example_with(`"person": "Dee"`, `"person": "Di"`)
+  scenarios.run(main, autostart: false, files: [("team.json", example), ("typo.json", typo)], scene)
+}
+
+test "the example prints its report" {
+  with_files(() => {
+    expect run_command("team.json --from 2027-03-22 --to 2027-03-31")
+      == CommandResult { stdout: example_report.utf8_lossy() }
+  })
+}
+
+test "a quiet day says that it has no gaps and no holidays" {
+  with_files(() => {
+    printed = run_command("team.json --from 2027-03-03 --to 2027-03-03").stdout
+    expect printed.contains("Uncovered\nNone.\n") and printed.ends_with("Holidays\nNone.\n")
+  })
+}
+
+test "--json gives the same report to programs" {
+  with_files(() => {
+    report = json.parse(run_command("team.json --from 2027-03-28 --to 2027-03-29 --json").stdout)
+    expect report.at("timeline").item(0).json()
+      == `{"from":"2027-03-28T00:00:00.000Z","until":"2027-03-28T11:00:00.000Z","first":"Dee","second":null}`
+    expect report.at("timeline").item(3).at("second").text() == "Dee"
+    expect report.at("uncovered").json()
+      == `[{"from":"2027-03-28T11:00:00.000Z","until":"2027-03-28T17:00:00.000Z","reason":"all_absent"}]`
+
+    dee = report.at("people").item(3)
+    expect dee.at("person").text() == "Dee" and dee.at("pay").json() == "62.25"
+    expect dee.at("seconds_first").json() == `{"weekday":0,"weekend":61200,"holiday":0}`
+    expect dee.at("seconds_second").json() == `{"weekday":0,"weekend":0,"holiday":32400}`
+    expect dee.at("holiday_share").json() == `{"first":0.0,"second":37.5}`
+  })
+}
+
+test "a mistake in the team's file exits with 1" {
+  with_files(() => {
+    expect run_command("typo.json --from 2027-03-22 --to 2027-03-31") == CommandResult {
+      exit_code: 1,
+      stderr: "oncall: \"schedule.absences[1]\": Di isn't one of the people\n",
+    }
+  })
+}
+
+test "a missing file or a wrong command line exits with 2" {
+  with_files(() => {
+    expect run_command("x --from 2027-03-22 --to 2027-03-31")
+      == CommandResult { exit_code: 2, stderr: "oncall: \"x\": no such file or folder\n" }
+    expect run_command("team.json --from 2027-03-22 --to 2027-03-21")
+      == CommandResult { exit_code: 2, stderr: "oncall: --from is after --to (see --help)\n" }
+    expect run_command("team.json --from 9999-12-31 --to 9999-12-31").exit_code == 2
+  })
+}

@@ -1,0 +1,79 @@
+// Lays a report out as tables, for people to read.
+import unicode
+import ./cover { Gap }
+import ./oncall { Report }
+import ./pay { Statement }
+
+pub fn render(report: Report) -> Text {
+  [
+    "Timeline\n{timeline_table(report)}",
+    "Uncovered\n{uncovered_table(report)}",
+    "Standby pay\n{pay_table(report.statements)}",
+    "Holidays\n{holiday_table(report.statements)}",
+  ].join("\n")
+}
+
+fn timeline_table(report: Report) -> Text {
+  rows: List<List<Text>> = report.timeline.map(shift => [
+    local_time(report, shift.from),
+    local_time(report, shift.until),
+    shift.cover.first() else "UNCOVERED",
+    shift.cover.second() else "-",
+  ])
+  layout(["From", "Until", "First", "Second"], rows, [])
+}
+
+fn uncovered_table(report: Report) -> Text {
+  rows: List<List<Text>> = report.uncovered.map(gap => [
+    local_time(report, gap.from),
+    local_time(report, gap.until),
+    hours(gap.until - gap.from),
+    explain(gap.reason),
+  ])
+  layout(["From", "Until", "Hours", "Why"], rows, [:left, :left, :right])
+}
+
+fn pay_table(statements: [Statement]) -> Text {
+  rows: List<List<Text>> = statements.map(statement => [
+    statement.person,
+    hours(statement.standby.first.total()),
+    hours(statement.standby.second.total()),
+    "{statement.pay}",
+  ])
+  layout(["Person", "Hours first", "Hours second", "Pay"], rows, [:left, :right, :right, :right])
+}
+
+fn holiday_table(statements: [Statement]) -> Text {
+  var rows = List<List<Text>>()
+  for statement in statements {
+    share = statement.holiday_share else continue
+    rows.push([
+      statement.person,
+      hours(statement.standby.first.holiday),
+      "{share.first}%",
+      hours(statement.standby.second.holiday),
+      "{share.second}%",
+    ])
+  }
+
+  layout(["Person", "Hours first", "Share", "Hours second", "Share"], rows, [
+    :left,
+    :right,
+    :right,
+    :right,
+    :right,
+  ])
+}
+
+fn layout(take headings: List<Text>, rows: [List<Text>], alignments: [unicode.Align]) -> Text {
+  if rows.is_empty() { "None.\n" } else { unicode.format_table([headings] + rows, alignments) }
+}
+
+table explain(gap: Gap) -> Str {
+  :no_rotation => "no layer applies"
+  :all_absent  => "everyone who could be called is absent"
+}
+
+fn hours(length: Duration) -> Text { "{length / 1h}:{(length / 1m % 60).zero_pad(2)}" }
+
+fn local_time(report: Report, moment: Moment) -> Text { report.zone.format("%a %F %R %Z", moment) }
