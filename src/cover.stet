@@ -37,6 +37,12 @@ pub fn choose(lines: [List<Name>], absent: [Name], policy: Policy) -> Cover {
     }
   }
 
+  // Whoever's turn it is in the top layer takes it, unless they're absent.
+  claim if lines.first_where(line => not line.is_empty()) is some(line)
+      and not absent.has(line[0]) {
+    result.first() == line[0]
+  }
+
   top = lines.find_where(line => not line.is_empty()) else return :uncovered(:no_rotation)
   below = lines[top + 1..].flat_map(line => line)
   everyone = lines[top] + below

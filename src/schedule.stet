@@ -42,6 +42,7 @@ pub proof fn a_swap_shifts_no_other_turn(
 // Returns a minute after `now`, before which the cover stays the same.
 pub fn Schedule.next_change(self, now: Minute) -> Int {
   claim result > now
+  claim every absence in @absences { result <= absence.during.next_change(now) }
   claim every later: Minute {
     if now <= later < result { @cover_at(later) == @cover_at(now) }
   }
@@ -53,7 +54,6 @@ pub fn Schedule.next_change(self, now: Minute) -> Int {
 
   prove every layer in @layers { next <= layer.next_change(now) }
   prove every swap in @swaps { next <= swap.during.next_change(now) }
-  prove every absence in @absences { next <= absence.during.next_change(now) }
   prove every later: Minute {
     if now <= later < next { @lines_at(later) == @lines_at(now) }
   }

@@ -14,6 +14,16 @@ pub spec fn run_end_to_end(stretches: [Stretch], from: Int, until: Int) -> Bool 
     and every i in 1..stretches.size { stretches[i - 1].during.until == stretches[i].during.from }
 }
 
+// Says that the stretch puts nobody on call during any part of their absence.
+pub spec fn respects_absences(stretch: Stretch, schedule: Schedule) -> Bool {
+  every absence in schedule.absences {
+    if stretch.cover.calls(absence.person) {
+      stretch.during.until.minute <= absence.during.from.minute
+        or absence.during.until.minute <= stretch.during.from.minute
+    }
+  }
+}
+
 // Cuts the period wherever anything in the schedule starts or ends, so neighbors may have the same
 // cover.
 pub fn flatten(schedule: Schedule, period: Span) -> List<Stretch> {
@@ -30,6 +40,8 @@ pub fn flatten(schedule: Schedule, period: Span) -> List<Stretch> {
     }
   }
 
+  claim every stretch in result { respects_absences(stretch, schedule) }
+
   var stretches = List<Stretch>(), from = period.from
   while from.minute < period.until.minute {
     invariant every stretch in stretches {
@@ -39,6 +51,8 @@ pub fn flatten(schedule: Schedule, period: Span) -> List<Stretch> {
         }
       }
     }
+
+    invariant every stretch in stretches { respects_absences(stretch, schedule) }
 
     until = WallTime { minute: min(schedule.next_change(from.minute), period.until.minute) }
     stretches.push(Stretch { during: Span { from, until }, cover: schedule.cover_at(from.minute) })
