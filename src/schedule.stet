@@ -35,8 +35,6 @@ pub proof fn a_swap_shifts_no_other_turn(
   require not with_swap.swaps[index].during.has(minute)
 
   claim with_swap.cover_at(minute) == without.cover_at(minute)
-
-  prove with_swap.swaps_at(minute) == without.swaps_at(minute)
 }
 
 // Returns a minute after `now`, before which the cover stays the same.

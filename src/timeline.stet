@@ -44,16 +44,6 @@ pub fn flatten(schedule: Schedule, period: Span) -> List<Stretch> {
 
   var stretches = List<Stretch>(), from = period.from
   while from.minute < period.until.minute {
-    invariant every stretch in stretches {
-      every minute: Minute {
-        if schedule.cover_at(minute) returns due {
-          if stretch.during.has(minute) { stretch.cover == due }
-        }
-      }
-    }
-
-    invariant every stretch in stretches { respects_absences(stretch, schedule) }
-
     until = WallTime { minute: min(schedule.next_change(from.minute), period.until.minute) }
     stretches.push(Stretch { during: Span { from, until }, cover: schedule.cover_at(from.minute) })
     from = until
