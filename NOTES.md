@@ -21,3 +21,28 @@ SPEC.md is a short brief, so these were decided without the owner.
 4. A swap changes nothing outside its own stretch, so it never shifts the turns that come after it.
 5. A minute is never left uncovered while someone whom the policy may call is there to take it.
 6. Each person is paid for just the time that they were on call, to the nearest cent.
+
+## Other rules
+- Turns follow the wall clock, so a 09:00 handover stays at 09:00 when the clocks change.
+- A time that the clocks skip means the moment of the jump. One that they repeat means its first
+  showing, so nothing can start or end in the second pass through that hour.
+- A layer's turns keep passing while it's hidden by another, or outside its windows.
+- Someone who is listed twice in a layer gets two turns.
+- A missed turn isn't made up later.
+- A swap applies in every layer, and may bring in someone who is in none. It can't put anyone on
+  call where no layer applies.
+- An absence beats a swap: someone who is swapped in while absent is skipped by the policy.
+- Overlapping swaps are made in the order that they're listed. If two are between the same two
+  people, the team is refused, since the second would undo the first.
+- A minute can have a first and no second, and isn't uncovered. It never has a second alone.
+- Each gap says whether no layer applied, or everyone who could be called was absent.
+- Days run from midnight to midnight for pay. A holiday on a weekend is paid as a holiday only.
+- Rates have up to four decimal places. Each person's total is rounded once to two, with a half
+  rounding up.
+- A share of holidays is out of all the period's holiday time, including any that was uncovered. It's
+  rounded to 0.1%, so shares may not add up to 100%. A period without holidays has no shares.
+- Everyone in `people` gets a statement, even if it's for nothing.
+- Unknown fields and unknown names are refused. So are two people whose names differ only in case or
+  in the spaces around them.
+- The period has to lie within the years 0 to 9999, in the team's zone and in UTC.
+- Time zone rules are built into the program, so a country's change of rules needs a new build.
