@@ -64,13 +64,13 @@ The schedule is flattened in wall-clock time, and then placed in real time. For 
 - Nobody is their own backup.
 - In wall-clock time, nobody is on call during any part of their absence.
 - In wall-clock time, taking a swap away changes no minute outside that swap.
-- Once swaps are made, whoever heads the top layer's line is first unless they're absent. Except
-  under `backup_only`, a minute is uncovered only if everyone in every line is absent.
+- Given each layer's order and a list of who is absent, whoever heads the top layer is first unless
+  they're on that list. Except under `backup_only`, there's a gap only if everyone is on it.
 - Given a person's time on call, their pay is the exact amount rounded to the nearest cent.
 
 ## What's only tested
-Whose turn it is in a layer, who a swap or a policy puts in a place, and that each shift keeps its
-people when it's placed in real time. Also adding up time on call, holiday shares, reading the file
-and printing the report. Besides examples, whole reports on generated schedules are compared with a
-slow model, over weekends when the clocks change. That time never runs backward in a zone is checked
-as the program runs.
+Whose turn it is in a layer, who a swap or a policy puts in a place, that nobody is skipped outside
+their absences, and that each shift keeps its people when it's placed in real time. Also adding up
+time on call, holiday shares, reading the file and printing the report. Besides examples, whole
+reports on generated schedules are compared with a slow model, over weekends when the clocks change.
+That time never runs backward in a zone is checked as the program runs.
