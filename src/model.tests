@@ -1,39 +1,65 @@
-// Compares whole reports with a slow model, which walks through real time half an hour at a step,
-// reading the wall clock as it goes. It shares no logic with the library.
+// Compares whole reports with a slow model, which walks through real time in small steps, reading
+// the wall clock as it goes. It shares no logic with the library.
 import random
+import time
+import tzdata
 import ./cover { Policy }
 import ./helpers { at, describe }
 import ./layers { Layer, Name, TurnLength }
 import ./oncall
-import ./pay { Rates, Terms }
+import ./pay { Rates, Statement, Terms }
 import ./schedule { Absence, Schedule }
+import ./standby { Standby, TimeSpent }
 import ./swaps { Swap }
 import ./team { Team }
 import ./wall { Span, WallTime }
-import ./week { WeekTime, Window }
+import ./week { WeekTime, Weekday, Window }
 
 const people: List<Name> = ["Ann", "Bo", "Cy", "Dee", "Eve"]
-const step = 30m
-const steps = 4 * 48
+const day = 24 * 60
+const a_monday = at("2027-01-04 00:00")
 
-// Each period runs for four days from a Friday, and the clocks change on its Sunday.
-table Season | friday: Str {
-  spring     | "2027-03-26 00:00"
-  autumn     | "2027-10-29 00:00"
+// Each is a change of the clocks, at about this midnight.
+table Change       | zone: Str             | midnight: Str {
+  london_spring    | "Europe/London"       | "2027-03-28 00:00"  // 01:00 jumps to 02:00.
+  london_autumn    | "Europe/London"       | "2027-10-31 00:00"  // 02:00 goes back to 01:00.
+  no_midnight      | "Africa/Cairo"        | "2024-04-26 00:00"  // 00:00 jumps to 01:00.
+  last_hour_twice  | "America/Santiago"    | "2024-04-07 00:00"  // 00:00 goes back to 23:00.
+  first_hour_twice | "America/Havana"      | "2024-11-03 00:00"  // 01:00 goes back to 00:00.
+  no_last_hour     | "America/Nuuk"        | "2024-03-31 00:00"  // 23:00 jumps to 00:00.
+  back_a_date      | "America/St_Johns"    | "2010-11-07 00:00"  // 00:01 goes back to 23:01.
+  quarter_hour     | "Asia/Kathmandu"      | "1986-01-01 00:00"  // 00:00 jumps to 00:15.
+  half_hour        | "Australia/Lord_Howe" | "2024-04-07 00:00"  // 02:00 goes back to 01:30.
+  no_day           | "Pacific/Apia"        | "2011-12-31 00:00"  // The day before is skipped.
+  day_twice        | "Pacific/Kwajalein"   | "1969-10-01 00:00"  // 00:00 goes back 23 hours.
 }
 
-// Draws times from a little before the period to a little after it.
-type Draw { rng: random.Rng, friday: Int }
+// Draws times that are a multiple of `grain` minutes, in the four days around `midnight` or a
+// little outside them.
+type Draw { rng: random.Rng, midnight: Int, grain: Int }
+
+// Most are on a half hour, so that things often start or end together.
+fn Draw.past_half_hour(edit self) -> Int {
+  if @rng.below(3) == 0 { @grain * @rng.below(30 / @grain) } else { 0 }
+}
 
 fn Draw.time(edit self) -> WallTime {
-  // A third of them are in the small hours of Sunday, around the clock change.
-  half_hours = if @rng.below(3) == 0 { 2 * 48 + @rng.below(6) } else { @rng.below(steps + 40) - 20 }
-  WallTime { minute: @friday + 30 * half_hours }
+  // A third of them are around the clock change.
+  half_hours = if @rng.below(3) == 0 { @rng.below(9) - 3 } else { @rng.below(232) - 116 }
+  WallTime { minute: @midnight + 30 * half_hours + @past_half_hour() }
 }
 
 fn Draw.span(edit self) -> Span {
   (a, b) = (@time().minute, @time().minute)
-  Span { from: WallTime { minute: min(a, b) }, until: WallTime { minute: max(a, b) + 30 } }
+  until = if a == b { a + @grain } else { max(a, b) }
+  Span { from: WallTime { minute: min(a, b) }, until: WallTime { minute: until } }
+}
+
+fn Draw.four_days(self) -> Span {
+  Span {
+    from: WallTime { minute: @midnight - 2 * day },
+    until: WallTime { minute: @midnight + 2 * day },
+  }
 }
 
 fn Draw.person(edit self) -> Name { people[@rng.below(people.size)] }
@@ -45,15 +71,15 @@ fn Draw.layer(edit self) -> Layer {
     from = @rng.below(7 * 48)
     until = (from + 1 + @rng.below(7 * 48 - 1)) % (7 * 48)
     only.push(Window {
-      from: WeekTime { minute: 30 * from },
-      until: WeekTime { minute: 30 * until },
+      from: WeekTime { minute: 30 * from + @past_half_hour() },
+      until: WeekTime { minute: 30 * until + @past_half_hour() },
     })
   }
 
   life = @span()
   Layer {
     people: names,
-    starts: WallTime { minute: life.from.minute - 24 * 60 * @rng.below(3) },
+    starts: WallTime { minute: life.from.minute - day * @rng.below(3) },
     turn: TurnLength { hours: 1 + @rng.below(30) },
     only,
     ends: if @rng.below(4) == 0 { life.until } else { none },
@@ -81,10 +107,31 @@ fn Draw.schedule(edit self, when_absent: Policy) -> Schedule {
   schedule
 }
 
+// Any days may be the weekend, and one or two of the four are holidays.
+fn Draw.terms(edit self) -> Terms {
+  var terms = Terms {
+    first: Rates { weekday: 2.0001, weekend: 3.1416, holiday: 5.02 },
+    second: Rates { weekday: 0.46, weekend: 0.7071, holiday: 1.2345 },
+  }
+
+  if @rng.below(3) > 0 { terms.weekend_days = @rng.sample(Weekday.all, @rng.below(8)) }
+  for _ in 0..2 {
+    terms.holidays.push(date_of(@midnight + day * (@rng.below(4) - 2)))
+  }
+
+  terms
+}
+
+fn Draw.team(edit self, in_zone: Str, policy: Policy) -> Team {
+  Team { zone: in_zone, people, schedule: @schedule(policy), pay: @terms() }
+}
+
+fn date_of(now: Int) -> time.Date { time.Date.from_day_number(now.floor_div(day)) }
+
 fn is_during(span: Span, now: Int) -> Bool { span.from.minute <= now and now < span.until.minute }
 
 fn is_open(window: Window, now: Int) -> Bool {
-  since_monday = (now - at("2027-01-04 00:00")) % (7 * 24 * 60)
+  since_monday = (now - a_monday).floor_mod(7 * day)
   (from, until) = (window.from.minute, window.until.minute)
   if from < until {
     from <= since_monday < until
@@ -146,69 +193,121 @@ fn on_call(schedule: Schedule, now: Int) -> List<Name> {
   }
 }
 
-// No two rates are the same, and half an hour at each is a whole number of cents.
-const first_rates = Rates { weekday: 2.00, weekend: 3.14, holiday: 5.02 }
-const second_rates = Rates { weekday: 0.46, weekend: 0.74, holiday: 1.22 }
+fn add_time(edit spent: TimeSpent, step: Duration, terms: Terms, now: Int) {
+  date = date_of(now)
+  if terms.holidays.has(date) {
+    spent.holiday += step
+  } else if terms.weekend_days.has(Weekday.all[date.weekday() - 1]) {
+    spent.weekend += step
+  } else {
+    spent.weekday += step
+  }
+}
 
-test "a report agrees with the model" (
-  seed: Int,
-  season: Season,
-  policy: Policy,
-  holiday_offset: u8,
-) {
-  var draw = Draw { rng: random.new(seed), friday: at(season.friday) }
-  from = WallTime { minute: draw.friday }
-  until = WallTime { minute: draw.friday + 30 * steps }
-  holiday = from.date().plus_days(holiday_offset % 4) else panic("it's in 2027")
-  schedule = draw.schedule(policy)
-  terms = Terms { first: first_rates, second: second_rates, holidays: [holiday] }
-  report = oncall.report(
-    Team { zone: "Europe/London", people, schedule, pay: terms },
-    Span { from, until },
-  )
+data ModelShift { from: Moment, until: Moment, who: Text }
 
-  var moment = report.zone.start_of_day(from.date()), now = from.minute
-  var cents = Map<Name, Int>(), holiday_steps = Map<(Name, Int), Int>(), all_holiday_steps = 0
-  expect report.timeline.first()?.from == moment
+data Model {
+  timeline: List<ModelShift> = [],
+  standby: Map<Name, Standby> = Map(),
+  whole_period: TimeSpent = TimeSpent {},
+}
+
+fn walk(team: Team, period: Span, step: Duration) -> Model {
+  in_zone = tzdata.load(team.zone) else panic("a test's zone exists")
+
+  // No zone is a day ahead of UTC, so this is before the period.
+  var moment = Moment.from_seconds(60 * (period.from.minute - day)), now = Int.min_value()
+  var model = Model {}
   loop {
-    // The schedule stands still while the clocks repeat an hour.
-    local = report.zone.to_local(moment)
-    now = max(now, local.date.day_number() * 24 * 60 + local.time.hour * 60 + local.time.minute)
-    if now >= until.minute { break }
-
-    expected = on_call(schedule, now)
-    gap = if queues(schedule, now).is_empty() { "no_rotation" } else { "all_absent" }
-    shifts = report.timeline.filter(shift => shift.from <= moment and moment + step <= shift.until)
-    expect shifts.map(shift => describe(shift.cover))
-      == [if expected.is_empty() { gap } else { expected.join("/") }]
-    expect report.uncovered.any(each => each.from <= moment < each.until) == expected.is_empty()
-
-    if local.date == holiday { all_holiday_steps += 1 }
-    for role, name in expected {
-      rates = if role == 0 { first_rates } else { second_rates }
-      rate = if local.date == holiday {
-        rates.holiday
-      } else if local.date.weekday() >= 6 {
-        rates.weekend
-      } else {
-        rates.weekday
-      }
-
-      cents.get_or_insert(name, 0) += rate.units / 200
-      if local.date == holiday { holiday_steps.increment((name, role)) }
-    }
-
+    // The schedule stands still while the clocks repeat themselves.
+    local = in_zone.to_local(moment)
+    now = max(now, local.date.day_number() * day + local.time.hour * 60 + local.time.minute)
+    if now >= period.until.minute { return model }
+    if now >= period.from.minute { model.record(team, now, moment, step) }
     moment += step
   }
+}
 
-  expect report.timeline.last()?.until == moment
-  expect report.statements.map(statement => statement.person) == people
-  for statement in report.statements {
-    expect statement.pay.units == (cents.get(statement.person) else 0)
-    share = statement.holiday_share else panic("the period has a holiday")
-    for role, percent in [share.first, share.second] {
-      taken = holiday_steps.get((statement.person, role)) else 0
-      expect percent.units == (2000 * taken + all_holiday_steps) / (2 * all_holiday_steps)
-    }
+fn Model.record(edit self, team: Team, now: Int, moment: Moment, step: Duration) {
+  names = on_call(team.schedule, now)
+  who = if names.size > 0 {
+    names.join("/")
+  } else if queues(team.schedule, now).is_empty() {
+    "no_rotation"
+  } else {
+    "all_absent"
   }
+
+  if @timeline.last()?.who != who {
+    @timeline.push(ModelShift { from: moment, until: moment, who })
+  }
+
+  @timeline[@timeline.size - 1].until += step
+
+  add_time(edit @whole_period, step, team.pay, now)
+  for role, name in names {
+    edit standby = @standby.get_or_insert(name, Standby {})
+    edit spent = if role == 0 { standby.first } else { standby.second }
+    add_time(edit spent, step, team.pay, now)
+  }
+}
+
+// In 6,000ths of a cent.
+fn owed(spent: TimeSpent, rates: Rates) -> Int {
+  spent.weekday / 1m * rates.weekday.units
+    + spent.weekend / 1m * rates.weekend.units
+    + spent.holiday / 1m * rates.holiday.units
+}
+
+fn expect_statement(statement: Statement, model: Model, terms: Terms) {
+  standby = model.standby.get(statement.person) else Standby {}
+  expect statement.standby == standby
+  expect statement.pay.units
+    == (owed(standby.first, terms.first) + owed(standby.second, terms.second) + 3000) / 6000
+
+  all_holidays = model.whole_period.holiday / 1m
+  expect (statement.holiday_share is none) == (all_holidays == 0)
+  share = statement.holiday_share else return
+  for (percent, spent) in [(share.first, standby.first), (share.second, standby.second)] {
+    expect percent.units == (2000 * (spent.holiday / 1m) + all_holidays) / (2 * all_holidays)
+  }
+}
+
+fn expect_agreement(team: Team, period: Span, step: Duration) {
+  report = oncall.report(team, period)
+  model = walk(team, period, step)
+  expect report.timeline.map(shift => (shift.from, shift.until, describe(shift.cover)))
+    == model.timeline.map(shift => (shift.from, shift.until, shift.who))
+  expect report.uncovered.map(gap => (gap.from, gap.until, gap.reason.name))
+    == model.timeline
+      .filter(shift => shift.who == "no_rotation" or shift.who == "all_absent")
+      .map(shift => (shift.from, shift.until, shift.who[..]))
+
+  expect report.statements.map(statement => statement.person) == people
+  for statement in report.statements { expect_statement(statement, model, team.pay) }
+}
+
+// Steps of half an hour are cheap, so this one tries the most schedules.
+test "a report agrees with the model, on half hours" (seed: Int, policy: Policy) {
+  // The other two changes aren't on a half hour.
+  change = each(Change.all.filter(change => change is not :back_a_date | :quarter_hour))
+  var draw = Draw { rng: random.new(seed), midnight: at(change.midnight), grain: 30 }
+  expect_agreement(draw.team(change.zone, policy), draw.four_days(), 30m)
+}
+
+test "a report agrees with the model, to the minute and over any period" (
+  seed: Int,
+  change: Change,
+  policy: Policy,
+) {
+  var draw = Draw { rng: random.new(seed), midnight: at(change.midnight), grain: 1 }
+  team = draw.team(change.zone, policy)
+  expect_agreement(team, draw.span(), 1m)
+}
+
+test "the clocks do change near each of those midnights" {
+  change = each(Change.all)
+  in_zone = tzdata.load(change.zone) else panic("a test's zone exists")
+  midnight = Moment.from_seconds(60 * at(change.midnight))
+  expect in_zone.offset_at(midnight - 24h).seconds != in_zone.offset_at(midnight + 24h).seconds
 }
