@@ -11,7 +11,7 @@ import ./pay { Rates, Statement, Terms }
 import ./schedule { Absence, Schedule }
 import ./standby { Standby, TimeSpent }
 import ./swaps { Swap }
-import ./team { Team }
+import ./team { Problem, Team }
 import ./wall { Span, WallTime }
 import ./week { WeekTime, Weekday, Window }
 
@@ -86,6 +86,26 @@ fn Draw.layer(edit self) -> Layer {
   }
 }
 
+// Half are between the same two people as an earlier swap, and half of those start as it ends.
+fn Draw.swap(edit self, earlier_swaps: [Swap]) -> Swap {
+  pair = @rng.sample(people, 2)
+  fresh = Swap { between: (pair[0], pair[1]), during: @span() }
+  earlier = @rng.choice(earlier_swaps) else return fresh
+  if @rng.below(2) == 0 { return fresh }
+
+  (a, b) = earlier.between
+  from = earlier.during.until
+  straight_after = Span {
+    from,
+    until: WallTime { minute: from.minute + 30 * (1 + @rng.below(48)) },
+  }
+
+  Swap {
+    between: if @rng.below(2) == 0 { (a, b) } else { (b, a) },
+    during: if @rng.below(2) == 0 { straight_after } else { fresh.during },
+  }
+}
+
 fn Draw.schedule(edit self, when_absent: Policy) -> Schedule {
   var schedule = Schedule { layers: [], when_absent }
   for _ in 0..@rng.below(4) { schedule.layers.push(@layer()) }
@@ -93,16 +113,7 @@ fn Draw.schedule(edit self, when_absent: Policy) -> Schedule {
     schedule.absences.push(Absence { person: @person(), during: @span() })
   }
 
-  for _ in 0..@rng.below(5) {
-    (a, b) = (@person(), @person())
-
-    // The library refuses these, as team.tests shows.
-    if a == b or schedule.swaps.any(swap => swap.between == (a, b) or swap.between == (b, a)) {
-      continue
-    }
-
-    schedule.swaps.push(Swap { between: (a, b), during: @span() })
-  }
+  for _ in 0..@rng.below(7) { schedule.swaps.push(@swap(schedule.swaps)) }
 
   schedule
 }
@@ -273,7 +284,36 @@ fn expect_statement(statement: Statement, model: Model, terms: Terms) {
   }
 }
 
-fn expect_agreement(team: Team, period: Span, step: Duration) {
+// Finds the first swap that shares a minute with an earlier one between the same two people.
+fn first_clash(swaps: [Swap]) -> (Size, Size)? {
+  for later, swap in swaps {
+    for earlier, other in swaps[..later] {
+      names = Set.of([swap.between.0, swap.between.1, other.between.0, other.between.1])
+      last_start = max(swap.during.from.minute, other.during.from.minute)
+      if names.size == 2
+          and is_during(swap.during, last_start)
+          and is_during(other.during, last_start) {
+        return (earlier, later)
+      }
+    }
+  }
+
+  none
+}
+
+// Each swap that clashes has to be refused, and is then taken out so that the rest can be compared.
+fn without_clashes(take drawn: Team, period: Span) -> Team {
+  var team = drawn
+  while first_clash(team.schedule.swaps) is some((earlier, later)) {
+    expect oncall.report(team, period) fails Problem.swaps_cancel_out(earlier, later)
+    _ = team.schedule.swaps.remove(later)
+  }
+
+  team
+}
+
+fn expect_agreement(drawn: Team, period: Span, step: Duration) {
+  team = without_clashes(drawn, period)
   report = oncall.report(team, period)
   model = walk(team, period, step)
   expect report.timeline.map(shift => (shift.from, shift.until, describe(shift.cover)))
