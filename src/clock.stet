@@ -1,27 +1,47 @@
 // Turns wall-clock times into real moments.
-import time
 import zone { Zone }
-import ./wall { Span, WallTime, minutes_per_day }
+import ./wall { Span, WallTime }
+
+// A `zone.Offset` is always less than this.
+const offset_limit = 170h
+
+// Says that at this moment the zone's clocks show this time or a later one.
+pub spec fn shows_at_least(moment: Moment, wall_time: WallTime, in_zone: Zone) -> Bool {
+  moment.micros() + 1_000_000 * in_zone.offset_at(moment).seconds >= 60_000_000 * wall_time.minute
+}
 
 // Returns the first moment at which the zone's clocks show this time or a later one. So a time that
-// the clocks repeat means its first showing, one that they skip means the moment of the jump, and a
-// later time never gives an earlier moment.
+// the clocks repeat means its first showing, and one that they skip means the moment of the jump.
 pub fn moment_of(wall_time: WallTime, in_zone: Zone) -> Moment {
-  since_midnight = wall_time.minute.floor_mod(minutes_per_day)
-  local = zone.LocalTime {
-    date: wall_time.date(),
-    time: time.TimeOfDay {
-      hour: since_midnight / 60,
-      minute: since_midnight % 60,
-      second: 0,
-      ms: 0,
-    },
+  claim never panics
+  claim terminates
+  claim shows_at_least(result, wall_time, in_zone)
+  claim every earlier: Moment {
+    if earlier < result { not shows_at_least(earlier, wall_time, in_zone) }
   }
 
-  match in_zone.to_moment(local) {
-    :unique(moment) | :ambiguous(moment, _) => moment
-    :skipped(before_jump, _) => in_zone.next_change(before_jump) else panic("the clocks jump")
+  // This starts too early for any zone, and tries each of the zone's offsets in turn.
+  in_utc = Moment.from_seconds(60 * wall_time.minute)
+  var from = in_utc - offset_limit
+  loop {
+    decreases in_utc.micros() + offset_limit.micros() - from.micros()
+    invariant from <= in_utc + offset_limit
+    invariant every earlier: Moment {
+      if earlier < from { not shows_at_least(earlier, wall_time, in_zone) }
+    }
+
+    reached = max(from, in_utc - 1s * in_zone.offset_at(from).seconds)
+    change = in_zone.next_change(from) else return reached
+    if reached < change { return reached }
+    from = change
   }
+}
+
+// A later time never gives an earlier moment, whatever the zone's rules are.
+pub proof fn time_runs_forward(earlier: WallTime, later: WallTime, in_zone: Zone) {
+  require earlier.minute <= later.minute
+
+  claim moment_of(earlier, in_zone) <= moment_of(later, in_zone)
 }
 
 // Returns the time that really passes during a span.

@@ -1,5 +1,5 @@
 import tzdata
-import ./helpers { london, span, wall_time }
+import ./helpers { at, london, span, wall_time }
 
 fn in_utc(text: Str) -> Text { zone.format("%F %R", moment_of(wall_time(text), london())) }
 
@@ -28,5 +28,40 @@ test "time never runs backward across a year of odd clock changes" {
   for minute in year.from.minute..year.until.minute by 15 {
     step = Span { from: WallTime { minute }, until: WallTime { minute: minute + 15 } }
     expect elapsed(step, in_zone) >= 0s
+  }
+}
+
+// The zone library's own answer, which it finds another way.
+fn looked_up(wall_time: WallTime, in_zone: Zone) -> Moment? {
+  local = Zone.new_utc().to_local(Moment.from_seconds(60 * wall_time.minute))
+  match in_zone.to_moment(local) {
+    :unique(moment) | :ambiguous(moment, _) => moment
+    :skipped(before_jump, _) => in_zone.next_change(before_jump)
+  }
+}
+
+// Returns both ends of the calendar, and the minutes around both sides of each change up to 2040.
+fn awkward_times(in_zone: Zone) -> List<WallTime> {
+  var times: List<WallTime> = [wall_time("0000-01-01 00:00"), wall_time("9999-12-31 23:59")]
+  var after = Moment.from_seconds(60 * at("1800-01-01 00:00"))
+  while in_zone.next_change(after) is some(change)
+      and change.seconds() < 60 * at("2040-01-01 00:00") {
+    for offset in [in_zone.offset_at(after), in_zone.offset_at(change)] {
+      shown = (change.seconds() + offset.seconds).floor_div(60)
+      for minute in shown - 1..=shown + 1 { times.push(WallTime { minute }) }
+    }
+
+    after = change
+  }
+
+  times
+}
+
+test "every zone agrees with the zone library, at each of its clock changes" {
+  for name in tzdata.names() {
+    in_zone = tzdata.load(name) else panic("it has a zone")
+    for time in awkward_times(in_zone) {
+      expect (name, time, looked_up(time, in_zone)) == (name, time, some(moment_of(time, in_zone)))
+    }
   }
 }
