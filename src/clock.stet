@@ -1,6 +1,6 @@
 // Turns wall-clock times into real moments.
 import zone { Zone }
-import ./wall { Span, WallTime }
+import ./wall { Minute, Span, WallTime }
 
 // A `zone.Offset` is always less than this.
 const offset_limit = 170h
@@ -42,6 +42,39 @@ pub proof fn time_runs_forward(earlier: WallTime, later: WallTime, in_zone: Zone
   require earlier.minute <= later.minute
 
   claim moment_of(earlier, in_zone) <= moment_of(later, in_zone)
+}
+
+pub spec fn is_during(moment: Moment, span: Span, in_zone: Zone) -> Bool {
+  moment_of(span.from, in_zone) <= moment < moment_of(span.until, in_zone)
+}
+
+// The minute of the schedule that's in force at a moment. It's the latest that the zone's clocks
+// have reached, so it stands still while they repeat themselves.
+pub spec fn minute_at(moment: Moment, in_zone: Zone) -> Minute {
+  latest_reached(moment, wall.last_minute, in_zone)
+}
+
+spec fn latest_reached(moment: Moment, limit: Minute, in_zone: Zone) -> Minute {
+  decreases limit - wall.first_minute
+  claim result == wall.first_minute or moment_of(WallTime { minute: result }, in_zone) <= moment
+  claim every reached: WallTime {
+    if reached.minute <= limit and moment_of(reached, in_zone) <= moment {
+      reached.minute <= result
+    }
+  }
+
+  if limit == wall.first_minute or moment_of(WallTime { minute: limit }, in_zone) <= moment {
+    return limit
+  }
+
+  latest_reached(moment, limit - 1, in_zone)
+}
+
+pub proof fn minute_is_in_span(moment: Moment, span: Span, in_zone: Zone) {
+  require is_during(moment, span, in_zone)
+
+  about is_during(moment, span, in_zone)
+  claim span.has(minute_at(moment, in_zone))
 }
 
 // Returns the time that really passes during a span.

@@ -2,10 +2,12 @@
 //
 //     report = oncall.report(team.from_json(source), period)
 import time
+import tzdata
 import zone { Zone }
-import ./clock { moment_of }
+import ./clock { is_during, minute_at, moment_of }
 import ./cover { Gap }
 import ./pay { Statement }
+import ./schedule { Schedule }
 import ./shifts { Shift }
 import ./team { Team }
 import ./timeline
@@ -26,6 +28,23 @@ OutsideCalendar is Shown {
   fn text(self) -> Text { "the period has to be within the years 0 to 9999 in UTC" }
 }
 
+// Says that at each of its moments, the shift has the cover that the schedule gives.
+pub spec fn follows(shift: Shift, schedule: Schedule, in_zone: Zone) -> Bool {
+  every moment: Moment {
+    if shift.has(moment) { schedule.gives(shift.cover, minute_at(moment, in_zone)) }
+  }
+}
+
+pub spec fn respects_absences(shift: Shift, schedule: Schedule, in_zone: Zone) -> Bool {
+  every absence in schedule.absences {
+    every moment: Moment {
+      if shift.has(moment) and is_during(moment, absence.during, in_zone) {
+        not shift.cover.calls(absence.person)
+      }
+    }
+  }
+}
+
 pub fn report(team: Team, period: Span) -> Report {
   claim if succeeds {
     shifts.fill(
@@ -43,6 +62,19 @@ pub fn report(team: Team, period: Span) -> Report {
     }
   }
 
+  claim if succeeds {
+    tzdata.load(team.zone) is some(named) and identical(result.zone, named)
+  }
+
+  claim if succeeds {
+    every shift in result.timeline { follows(shift, team.schedule, result.zone) }
+  }
+
+  // Nobody is on call while absent.
+  claim if succeeds {
+    every shift in result.timeline { respects_absences(shift, team.schedule, result.zone) }
+  }
+
   team.validate()
   in_zone = team.time_zone()
   (start, end) = (moment_of(period.from, in_zone), moment_of(period.until, in_zone))
@@ -51,7 +83,7 @@ pub fn report(team: Team, period: Span) -> Report {
   if start.ms() < time.min_millis or end.ms() > time.max_millis { fail OutsideCalendar {} }
 
   stretches = timeline.flatten(team.schedule, period)
-  real_shifts = shifts.in_real_time(stretches, start, in_zone)
+  real_shifts = shifts.in_real_time(stretches, period, in_zone)
   Report {
     zone: in_zone,
     timeline: real_shifts,

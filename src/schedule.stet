@@ -23,6 +23,11 @@ pub fn Schedule.cover_at(self, minute: Minute) -> Cover {
   cover.choose(lines, @absent_at(minute), @when_absent)
 }
 
+// Says that this is the schedule's cover for the minute.
+pub spec fn Schedule.gives(self, cover: Cover, minute: Minute) -> Bool {
+  @cover_at(minute) returns _ and @cover_at(minute) == cover
+}
+
 // Taking a swap out of a schedule changes no minute outside that swap, before it or after it.
 pub proof fn a_swap_shifts_no_other_turn(
   with_swap: Schedule,
@@ -42,7 +47,7 @@ pub fn Schedule.next_change(self, now: Minute) -> Int {
   claim result > now
   claim every absence in @absences { result <= absence.during.next_change(now) }
   claim every later: Minute {
-    if now <= later < result { @cover_at(later) == @cover_at(now) }
+    if now <= later < result and @cover_at(now) returns _ { @gives(@cover_at(now), later) }
   }
 
   var next = Int.max_value()

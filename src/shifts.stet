@@ -1,8 +1,9 @@
 // The timeline in real time, as it's reported.
 import zone { Zone }
-import ./clock { moment_of }
+import ./clock { is_during, moment_of }
 import ./cover { Cover }
 import ./timeline { Stretch }
+import ./wall { Span }
 
 pub data Shift { from: Moment, until: Moment, cover: Cover } where from < until
 
@@ -15,19 +16,34 @@ pub spec fn fill(shifts: [Shift], start: Moment, end: Moment) -> Bool {
   }
 }
 
-// Leaves out the stretches that the clocks skip, and joins neighbors that have the same cover. The
-// stretches have to run end to end from `start`.
-pub fn in_real_time(stretches: [Stretch], start: Moment, in_zone: Zone) -> List<Shift> {
-  claim if stretches.last() is some(last) {
-    fill(result, start, moment_of(last.during.until, in_zone))
+// Says that at each of its moments, the shift has the cover of a stretch that's then in force.
+pub spec fn Shift.comes_from(self, stretches: [Stretch], in_zone: Zone) -> Bool {
+  every moment: Moment {
+    if @has(moment) {
+      any stretch in stretches {
+        stretch.cover == @cover and is_during(moment, stretch.during, in_zone)
+      }
+    }
   }
+}
 
+// Leaves out the stretches that the clocks skip, and joins neighbors that have the same cover.
+pub fn in_real_time(stretches: [Stretch], period: Span, in_zone: Zone) -> List<Shift> {
+  proved require timeline.run_end_to_end(stretches, period.from.minute, period.until.minute)
+
+  claim fill(result, moment_of(period.from, in_zone), moment_of(period.until, in_zone))
+  claim every shift in result { shift.comes_from(stretches, in_zone) }
+
+  start = moment_of(period.from, in_zone)
   var shifts = List<Shift>(), from = start
   for done, stretch in stretches {
     invariant start <= from and fill(shifts, start, from)
     invariant if shifts.last() is some(last) { last.until == from }
-    invariant if done > 0 { from == moment_of(stretches[done - 1].during.until, in_zone) }
+    invariant from
+      == if done > 0 { moment_of(stretches[done - 1].during.until, in_zone) } else { start }
+    invariant every shift in shifts { shift.comes_from(stretches, in_zone) }
 
+    prove from == moment_of(stretch.during.from, in_zone)
     until = moment_of(stretch.during.until, in_zone)
     if until != from {
       append(edit shifts, Shift { from, until, cover: stretch.cover })

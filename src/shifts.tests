@@ -6,7 +6,12 @@ fn on_call(take person: Text, from: Str, until: Str) -> Stretch {
 }
 
 fn lengths(stretches: [Stretch]) -> List<(Text, Duration)> {
-  in_real_time(stretches, moment_of(stretches[0].during.from, london()), london())
+  period = Span {
+    from: stretches[0].during.from,
+    until: stretches[stretches.size - 1].during.until,
+  }
+
+  in_real_time(stretches, period, london())
     .map(shift => (describe(shift.cover), shift.until - shift.from))
 }
 

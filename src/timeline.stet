@@ -34,9 +34,7 @@ pub fn flatten(schedule: Schedule, period: Span) -> List<Stretch> {
 
   claim every stretch in result {
     every minute: Minute {
-      if schedule.cover_at(minute) returns due {
-        if stretch.during.has(minute) { stretch.cover == due }
-      }
+      if stretch.during.has(minute) { schedule.gives(stretch.cover, minute) }
     }
   }
 

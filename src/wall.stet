@@ -5,8 +5,12 @@ import time
 pub const minutes_per_day = 24 * 60
 pub const minutes_per_week = 7 * minutes_per_day
 
-// Minutes since the wall clock showed 1970-01-01 00:00. The range is that of a `time.Date`.
-pub type Minute = Int where -719_528 * minutes_per_day <= it < 2_932_897 * minutes_per_day
+// The range of a `time.Date`, from the year 0 to 9999.
+pub const first_minute = -719_528 * minutes_per_day
+pub const last_minute = 2_932_897 * minutes_per_day - 1
+
+// Minutes since the wall clock showed 1970-01-01 00:00.
+pub type Minute = Int where first_minute <= it <= last_minute
 
 // A date and a time of day, written as "2027-03-01 09:00".
 pub data WallTime { minute: Minute }
