@@ -45,6 +45,16 @@ pub spec fn respects_absences(shift: Shift, schedule: Schedule, in_zone: Zone) -
   }
 }
 
+// Says that the gaps are just the shifts with nobody on call, in the same order.
+pub spec fn lists_the_gaps(gaps: [Uncovered], all_shifts: [Shift]) -> Bool {
+  empty = all_shifts.filter(shift => shift.cover is :uncovered(_))
+  gaps.size == empty.size and every i, gap in gaps {
+    gap.from == empty[i].from
+      and gap.until == empty[i].until
+      and empty[i].cover == :uncovered(gap.reason)
+  }
+}
+
 pub fn report(team: Team, period: Span) -> Report {
   claim if succeeds {
     shifts.fill(
@@ -54,11 +64,14 @@ pub fn report(team: Team, period: Span) -> Report {
     )
   }
 
+  claim if succeeds { lists_the_gaps(result.uncovered, result.timeline) }
+
+  // Each moment of the period has one first responder or is in one gap, and never both.
   claim if succeeds {
-    every shift in result.timeline {
-      if shift.cover is :uncovered(reason) {
-        result.uncovered.has(Uncovered { from: shift.from, until: shift.until, reason })
-      }
+    every moment: Moment {
+      result.timeline.count(shift => shift.has(moment) and shift.cover is :covered(_))
+          + result.uncovered.count(gap => gap.from <= moment < gap.until)
+        == if is_during(moment, period, result.zone) { 1 } else { 0 }
     }
   }
 
@@ -87,9 +100,20 @@ pub fn report(team: Team, period: Span) -> Report {
   Report {
     zone: in_zone,
     timeline: real_shifts,
-    uncovered: real_shifts.filter_map(as_uncovered),
+    uncovered: gaps_in(real_shifts),
     statements: pay.statements(team.people, stretches, team.pay, in_zone),
   }
+}
+
+fn gaps_in(all_shifts: [Shift]) -> List<Uncovered> {
+  claim lists_the_gaps(result, all_shifts)
+  claim every moment: Moment {
+    all_shifts.count(shift => shift.has(moment) and shift.cover is :covered(_))
+        + result.count(gap => gap.from <= moment < gap.until)
+      == all_shifts.count(shift => shift.has(moment))
+  }
+
+  all_shifts.filter_map(as_uncovered)
 }
 
 fn as_uncovered(shift: Shift) -> Uncovered? {
