@@ -38,9 +38,25 @@ pub data Layer {
   where (if ends is some(end) { starts.minute < end.minute } else { true }),
     "must end after it starts"
 
+pub spec fn Layer.is_in_force(self, minute: Int) -> Bool {
+  @starts.minute <= minute
+    and (if @ends is some(end) { minute < end.minute } else { true })
+    and (@only.size == 0 or any window in @only { window.is_open(minute) })
+}
+
+// Each handover moves everyone up one place, and sends the head of the line to the back.
+pub spec fn Layer.line_due(self, minute: Int) -> [Name] {
+  if not @is_in_force(minute) { return [] }
+
+  handovers = (minute - @starts.minute) / (60 * @turn.hours)
+  range_list(0, @people.size).map(place => @people[(handovers + place).floor_mod(@people.size)])
+}
+
 // Returns the layer's people in the order that it would call them, starting with whoever's turn it
 // is. The list is empty while the layer doesn't apply.
 pub fn Layer.line_at(self, minute: Minute) -> List<Name> {
+  claim result == @line_due(minute)
+
   if not @applies_at(minute) { return [] }
 
   position = @turns_before(minute).floor_mod(@people.size)
@@ -73,6 +89,8 @@ pub fn Layer.next_change(self, now: Minute) -> Int {
 }
 
 fn Layer.applies_at(self, minute: Minute) -> Bool {
+  claim result == @is_in_force(minute)
+
   is_open = @only.is_empty() or @only.any(window => window.has(minute))
   is_open and @starts.minute <= minute and not @has_ended(minute)
 }

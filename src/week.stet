@@ -47,7 +47,19 @@ pub fn weekday_at(minute: Minute) -> Weekday {
   Weekday.all[minute_of_week(minute) / minutes_per_day]
 }
 
+// 1970-01-05 was a Monday.
+pub spec fn since_monday(minute: Int) -> Int {
+  (minute - 4 * minutes_per_day).floor_mod(minutes_per_week)
+}
+
+pub spec fn Window.is_open(self, minute: Int) -> Bool {
+  (opens, closes, now) = (@from.minute, @until.minute, since_monday(minute))
+  if opens < closes { opens <= now < closes } else { now >= opens or now < closes }
+}
+
 pub fn Window.has(self, minute: Minute) -> Bool {
+  claim result == @is_open(minute)
+
   // The window is open if it's going to close before it next opens.
   @until.next_after(minute) < @from.next_after(minute)
 }
