@@ -1,7 +1,11 @@
 // Rules about whole reports, which follow from the claims on `oncall.report`. None of this runs.
-import ./clock { is_during, minute_at }
-import ./oncall { report }
+import zone { Zone }
+import ./clock { is_during, minute_at, moment_of }
+import ./cover { is_planned }
+import ./layers { Name }
+import ./oncall { Report, report }
 import ./schedule { Schedule }
+import ./shifts
 import ./team { Team }
 import ./wall { Span }
 
@@ -39,6 +43,77 @@ pub proof fn a_swap_shifts_no_other_turn(
     if is_during(moment, periods.0, swapped.zone) and not is_during(moment, during, swapped.zone) {
       prove not during.has(minute)
       schedule.a_swap_shifts_no_other_turn(with_swap.schedule, without.schedule, index, minute)
+    }
+  }
+}
+
+// A report has no gap, and no first without a second, while someone whom the policy may call is
+// there to take the place.
+pub proof fn nobody_is_left_idle(team: Team, period: Span, moment: Moment, person: Name) {
+  claim if report(team, period) returns found {
+    minute = minute_at(moment, found.zone)
+    may_call = team.schedule.when_absent.may_call(person, team.schedule.order_at(minute))
+    is_there = not is_away(person, moment, team.schedule, found.zone)
+    every shift in found.timeline {
+      if shift.has(moment) and may_call and is_there { shift.cover.has_no_room_for(person) }
+    }
+  }
+
+  if report(team, period) returns found {
+    absent_means_away(team.schedule, found, period, moment, person)
+  }
+}
+
+// Whoever's turn it is goes first, and the backup is on call too, unless they're absent. Nobody is
+// called whom the policy may not call, and a gap blames the layers just when none of them applies.
+pub proof fn turns_are_kept(team: Team, period: Span, moment: Moment, person: Name) {
+  claim if report(team, period) returns found {
+    order = team.schedule.order_at(minute_at(moment, found.zone))
+    is_there = not is_away(person, moment, team.schedule, found.zone)
+    every shift in found.timeline {
+      if shift.has(moment) {
+        (if is_there and order.first() == person { shift.cover.first() == person })
+          and (if is_there and is_planned(person, order) { shift.cover.calls(person) })
+          and (if shift.cover.calls(person) { team.schedule.when_absent.may_call(person, order) })
+          and (shift.cover is :uncovered(:no_rotation)) == order.is_empty()
+      }
+    }
+  }
+
+  if report(team, period) returns found {
+    absent_means_away(team.schedule, found, period, moment, person)
+  }
+}
+
+spec fn is_away(person: Name, moment: Moment, schedule: Schedule, in_zone: Zone) -> Bool {
+  any absence in schedule.absences {
+    absence.person == person and is_during(moment, absence.during, in_zone)
+  }
+}
+
+proof fn absent_means_away(
+  schedule: Schedule,
+  found: Report,
+  period: Span,
+  moment: Moment,
+  person: Name,
+) {
+  require shifts.fill(
+    found.timeline,
+    moment_of(period.from, found.zone),
+    moment_of(period.until, found.zone),
+  )
+
+  claim if found.timeline.any(shift => shift.has(moment)) {
+    schedule.is_absent(person, minute_at(moment, found.zone))
+      == is_away(person, moment, schedule, found.zone)
+  }
+
+  if found.timeline.any(shift => shift.has(moment)) {
+    prove is_during(moment, period, found.zone)
+    prove every absence in schedule.absences {
+      absence.during.has(minute_at(moment, found.zone))
+        == is_during(moment, absence.during, found.zone)
     }
   }
 }

@@ -1,7 +1,7 @@
 // The layers and the one-off changes to them, and who that puts on call in any one minute.
-import ./cover { Cover, Policy }
+import ./cover { Cover, Policy, is_planned }
 import ./layers { Layer, Name }
-import ./swaps { Swap, replacement }
+import ./swaps { Swap, holder_after, replacement }
 import ./wall { Minute, Span }
 
 pub data Absence { person: Name, during: Span }
@@ -13,14 +13,52 @@ pub data Schedule {
   when_absent: Policy,
 }
 
+// Everyone in the layers that apply, from the top down and in turn, once the swaps have been made.
+pub spec fn Schedule.order_at(self, minute: Minute) -> [Name] {
+  @layers.flat_map(layer => @swapped_line(layer, minute))
+}
+
+spec fn Schedule.swapped_line(self, layer: Layer, minute: Minute) -> [Name] {
+  in_force = @swaps.filter(swap => swap.during.has(minute))
+  layer.line_due(minute).map(person => holder_after(person, in_force))
+}
+
+pub spec fn Schedule.is_absent(self, person: Name, minute: Minute) -> Bool {
+  any absence in @absences { absence.person == person and absence.during.has(minute) }
+}
+
 pub fn Schedule.cover_at(self, minute: Minute) -> Cover {
+  spec order = @order_at(minute)
+
   claim every absence in @absences {
     if absence.during.has(minute) { not result.calls(absence.person) }
   }
 
+  claim every person: Name {
+    if result.calls(person) { @when_absent.may_call(person, order) }
+  }
+
+  claim (result is :uncovered(:no_rotation)) == order.is_empty()
+  claim every person in order {
+    if @when_absent.may_call(person, order) and not @is_absent(person, minute) {
+      result.has_no_room_for(person)
+    }
+  }
+
+  claim every person in order {
+    if is_planned(person, order) and not @is_absent(person, minute) { result.calls(person) }
+  }
+
+  claim if order.first() is some(head) and not @is_absent(head, minute) { result.first() == head }
+
   // Swaps come first, so that someone who is swapped in while absent is skipped like anyone else.
   lines = swapped(@lines_at(minute), @swaps_at(minute))
-  cover.choose(lines, @absent_at(minute), @when_absent)
+  absent = @absent_at(minute)
+  prove lines.size == @layers.size
+  prove every i, line in lines { line == @swapped_line(@layers[i], minute) }
+  prove lines.flat_map(line => line) == order by { joined_lines(self, lines, minute, lines.size) }
+  prove every person in absent { @is_absent(person, minute) }
+  cover.choose(lines, absent, @when_absent)
 }
 
 // Says that this is the schedule's cover for the minute.
@@ -98,4 +136,14 @@ fn Schedule.absent_at(self, minute: Minute) -> List<Name> {
 
 fn swapped(lines: [List<Name>], swaps: [Swap]) -> List<List<Name>> {
   lines.map(line => line.map(person => replacement(person, swaps)))
+}
+
+proof fn joined_lines(schedule: Schedule, lines: [List<Name>], minute: Minute, count: Int) {
+  require 0 <= count <= lines.size, lines.size == schedule.layers.size
+  require every i, line in lines { line == schedule.swapped_line(schedule.layers[i], minute) }
+
+  claim lines[..count].flat_map(line => line)
+    == schedule.layers[..count].flat_map(layer => schedule.swapped_line(layer, minute))
+
+  if count > 0 { joined_lines(schedule, lines, minute, count - 1) }
 }

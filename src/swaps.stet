@@ -12,10 +12,22 @@ pub fn Swap.undoes(self, other: Swap) -> Bool {
     and (@between == other.between or (@between.1, @between.0) == other.between)
 }
 
+// Who has this person's place once all of these swaps have been made.
+pub spec fn holder_after(person: Name, swaps: [Swap]) -> Name {
+  last = swaps.last() else return person
+  before = holder_after(person, swaps[..swaps.size - 1])
+  if before == last.between.0 { return last.between.1 }
+  if before == last.between.1 { last.between.0 } else { before }
+}
+
 // Returns who ends up in this person's place, once the swaps have been made in order.
 pub fn replacement(person: Name, swaps: [Swap]) -> Name {
+  claim result == holder_after(person, swaps)
+
   var holder = person
-  for swap in swaps {
+  for done, swap in swaps {
+    invariant holder == holder_after(person, swaps[..done])
+
     (one, other) = swap.between
     if holder == one { holder = other } else if holder == other { holder = one }
   }
