@@ -24,6 +24,13 @@ pub fn Cover.second(self) -> Name? {
   if self is :covered(crew) { crew.second } else { none }
 }
 
+pub type Role = first | second
+
+pub spec fn Cover.holder(self, role: Role) -> Name? {
+  :covered(crew) = self else return none
+  if role is :first { crew.first } else { crew.second }
+}
+
 pub spec fn Cover.calls(self, person: Name) -> Bool {
   self is :covered(crew) and (crew.first == person or crew.second == person)
 }

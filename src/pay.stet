@@ -46,6 +46,8 @@ pub fn statements(
   terms: Terms,
   in_zone: Zone,
 ) -> List<Statement> {
+  proved require timeline.are_end_to_end(stretches)
+
   calendar = Calendar { weekend: Set.of(terms.weekend_days), holidays: Set.of(terms.holidays) }
   totals = standby.tally(stretches, calendar, in_zone)
   people.map(person => {

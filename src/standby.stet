@@ -1,10 +1,11 @@
 // Adds up how long each person was on call, by the kind of day.
 import time
 import zone { Zone }
-import ./clock
+import ./clock { minute_at, moment_of }
+import ./cover { Cover, Role }
 import ./layers { Name }
 import ./timeline { Stretch }
-import ./wall { WallTime }
+import ./wall { Minute, Span, WallTime }
 import ./week { Weekday }
 
 pub type DayKind = weekday | weekend | holiday
@@ -20,22 +21,190 @@ pub data Tally {
   whole_period: TimeSpent = TimeSpent {},  // Covered or not.
 }
 
+pub spec fn Calendar.kind_at(self, minute: Minute) -> DayKind {
+  date = time.Date.from_day_number(minute.floor_div(24 * 60))
+  if @holidays.has(date) { return :holiday }
+  if @weekend.has(Weekday.all[date.weekday() - 1]) { :weekend } else { :weekday }
+}
+
+// Counts the microseconds between two moments that fall on this kind of day.
+pub spec fn Calendar.time_on(
+  self,
+  kind: DayKind,
+  from: Moment,
+  until: Moment,
+  in_zone: Zone,
+) -> Int {
+  decreases until.micros() - from.micros()
+  claim 0 <= result <= max(0, until.micros() - from.micros())
+
+  if until <= from { return 0 }
+  last = until - 1us
+  @time_on(kind, from, last, in_zone)
+    + if @kind_at(minute_at(last, in_zone)) == kind { 1 } else { 0 }
+}
+
+// In microseconds.
+pub spec fn TimeSpent.on(self, kind: DayKind) -> Int {
+  match kind {
+    :weekday => @weekday.micros()
+    :weekend => @weekend.micros()
+    :holiday => @holiday.micros()
+  }
+}
+
+pub spec fn Standby.in_role(self, role: Role) -> TimeSpent {
+  if role is :first { @first } else { @second }
+}
+
+// One person, in one role, on one kind of day. Each has its own total.
+pub data Duty { person: Name, role: Role, kind: DayKind }
+
+pub spec fn Tally.time_for(self, duty: Duty) -> Int {
+  if @by_person.get(duty.person) is some(standby) {
+    standby.in_role(duty.role).on(duty.kind)
+  } else {
+    0
+  }
+}
+
+pub spec fn time_in_stretches(
+  duty: Duty,
+  stretches: [Stretch],
+  calendar: Calendar,
+  in_zone: Zone,
+) -> Int {
+  stretches.sum(stretch => if stretch.cover.holder(duty.role) == duty.person {
+    calendar.time_on(
+      duty.kind,
+      moment_of(stretch.during.from, in_zone),
+      moment_of(stretch.during.until, in_zone),
+      in_zone,
+    )
+  } else {
+    0
+  })
+}
+
 pub fn tally(stretches: [Stretch], calendar: Calendar, in_zone: Zone) -> Tally {
+  proved require timeline.are_end_to_end(stretches)
+
+  claim every duty: Duty {
+    result.time_for(duty) == time_in_stretches(duty, stretches, calendar, in_zone)
+  }
+
   var totals = Tally {}
-  for stretch in stretches {
-    for part in stretch.during.split_at_midnight() {
-      kind = calendar.kind_of_day(part.from)
-      length = clock.elapsed(part, in_zone)
-      totals.whole_period.add(kind, length)
-      :covered(crew) = stretch.cover else continue
-      totals.by_person.get_or_insert(crew.first, Standby {}).first.add(kind, length)
-      if crew.second is some(backup) {
-        totals.by_person.get_or_insert(backup, Standby {}).second.add(kind, length)
-      }
+  for done, stretch in stretches {
+    invariant every duty: Duty {
+      totals.time_for(duty) == time_in_stretches(duty, stretches[..done], calendar, in_zone)
     }
+
+    invariant every duty: Duty {
+      0
+        <= totals.time_for(duty)
+        <= if done == 0 { 0 } else { since_ever(stretches[done - 1].during.until, in_zone) }
+    }
+
+    totals.add_stretch(stretch, calendar, in_zone)
   }
 
   totals
+}
+
+// No total can be more than this by that time, so none reaches the limit of a Duration.
+spec fn since_ever(wall_time: WallTime, in_zone: Zone) -> Int {
+  moment_of(wall_time, in_zone).micros() + (1 << 59)
+}
+
+fn Tally.add_stretch(edit self, stretch: Stretch, calendar: Calendar, in_zone: Zone) {
+  spec start = moment_of(stretch.during.from, in_zone)
+  spec end = moment_of(stretch.during.until, in_zone)
+  proved require every duty: Duty {
+    0 <= @time_for(duty) <= since_ever(stretch.during.from, in_zone)
+  }
+
+  claim every duty: Duty {
+    @time_for(duty)
+      == (old self).time_for(duty)
+        + if stretch.cover.holder(duty.role) == duty.person {
+          calendar.time_on(duty.kind, start, end, in_zone)
+        } else {
+          0
+        }
+  }
+
+  parts = stretch.during.split_at_midnight()
+  for done, part in parts {
+    spec now = if done == 0 { start } else { moment_of(parts[done - 1].until, in_zone) }
+
+    invariant start <= now
+    invariant every duty: Duty {
+      @time_for(duty)
+        == (old self).time_for(duty)
+          + if stretch.cover.holder(duty.role) == duty.person {
+            calendar.time_on(duty.kind, start, now, in_zone)
+          } else {
+            0
+          }
+    }
+
+    prove now == moment_of(part.from, in_zone)
+    proof clock.time_runs_forward(part.from, part.until, in_zone)
+    proof one_day_has_one_kind(calendar, start, part, moment_of(part.until, in_zone), in_zone)
+    @add(stretch.cover, calendar.kind_of_day(part.from), clock.elapsed(part, in_zone))
+  }
+}
+
+fn Tally.add(edit self, cover: Cover, kind: DayKind, length: Duration) {
+  proved require length >= 0s
+  proved require every duty: Duty { 0 <= @time_for(duty) <= (1 << 60) - length.micros() }
+
+  claim every duty: Duty {
+    @time_for(duty)
+      == (old self).time_for(duty)
+        + if cover.holder(duty.role) == duty.person and duty.kind == kind {
+          length.micros()
+        } else {
+          0
+        }
+  }
+
+  @whole_period.add(kind, length)
+  :covered(crew) = cover else return
+  prove @time_for(Duty { person: crew.first, role: :first, kind }) <= (1 << 60) - length.micros()
+  @by_person.get_or_insert(crew.first, Standby {}).first.add(kind, length)
+  if crew.second is some(backup) {
+    @by_person.get_or_insert(backup, Standby {}).second.add(kind, length)
+  }
+}
+
+proof fn one_day_has_one_kind(
+  calendar: Calendar,
+  start: Moment,
+  part: Span,
+  until: Moment,
+  in_zone: Zone,
+) {
+  spec from = moment_of(part.from, in_zone)
+
+  require part.is_within_a_day(), start <= from <= until <= moment_of(part.until, in_zone)
+  decreases until.micros() - from.micros()
+
+  claim every kind: DayKind {
+    calendar.time_on(kind, start, until, in_zone)
+      == calendar.time_on(kind, start, from, in_zone)
+        + if calendar.kind_at(part.from.minute) == kind {
+          until.micros() - from.micros()
+        } else {
+          0
+        }
+  }
+
+  if from < until {
+    one_day_has_one_kind(calendar, start, part, until - 1us, in_zone)
+    clock.minute_is_in_span(until - 1us, part, in_zone)
+    prove calendar.kind_at(minute_at(until - 1us, in_zone)) == calendar.kind_at(part.from.minute)
+  }
 }
 
 pub fn TimeSpent.total(self) -> Duration { @weekday + @weekend + @holiday }
@@ -49,6 +218,8 @@ fn TimeSpent.add(edit self, kind: DayKind, length: Duration) {
 }
 
 fn Calendar.kind_of_day(self, moment: WallTime) -> DayKind {
+  claim result == @kind_at(moment.minute)
+
   if @holidays.has(moment.date()) { return :holiday }
   if @weekend.has(week.weekday_at(moment.minute)) { :weekend } else { :weekday }
 }

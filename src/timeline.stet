@@ -5,13 +5,17 @@ import ./wall { Minute, Span, WallTime }
 
 pub data Stretch { during: Span, cover: Cover }
 
+pub spec fn are_end_to_end(stretches: [Stretch]) -> Bool {
+  every i in 1..stretches.size { stretches[i - 1].during.until == stretches[i].during.from }
+}
+
 // Says that the stretches run end to end, from one minute up to another.
 pub spec fn run_end_to_end(stretches: [Stretch], from: Int, until: Int) -> Bool {
   if stretches.size == 0 { return from == until }
 
   stretches[0].during.from.minute == from
     and stretches[stretches.size - 1].during.until.minute == until
-    and every i in 1..stretches.size { stretches[i - 1].during.until == stretches[i].during.from }
+    and are_end_to_end(stretches)
 }
 
 // Says that the stretch puts nobody on call during any part of their absence.

@@ -52,7 +52,15 @@ pub fn Span.next_change(self, now: Minute) -> Int {
   if now < @until.minute { @until.minute } else { Int.max_value() }
 }
 
+pub spec fn Span.is_within_a_day(self) -> Bool {
+  @from.minute.floor_div(minutes_per_day) == (@until.minute - 1).floor_div(minutes_per_day)
+}
+
 pub fn Span.split_at_midnight(self) -> List<Span> {
+  claim result.first()?.from == @from and result.last()?.until == @until
+  claim every i in 1..result.size { result[i - 1].until == result[i].from }
+  claim every part in result { part.is_within_a_day() }
+
   var parts = List<Span>(), from = @from
   while from.minute < @until.minute {
     next_midnight = start_of(from.date()).minute + minutes_per_day
