@@ -88,6 +88,16 @@ pub fn report(team: Team, period: Span) -> Report {
     every shift in result.timeline { respects_absences(shift, team.schedule, result.zone) }
   }
 
+  claim if succeeds {
+    result.statements.map(statement => statement.person) == team.people
+  }
+
+  claim if succeeds {
+    every statement in result.statements {
+      pay.is_nearest_cent(statement.pay, pay.earnings(statement.standby, team.pay))
+    }
+  }
+
   team.validate()
   in_zone = team.time_zone()
   (start, end) = (moment_of(period.from, in_zone), moment_of(period.until, in_zone))

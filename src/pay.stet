@@ -2,7 +2,7 @@
 import time
 import zone { Zone }
 import ./layers { Name }
-import ./standby { Calendar, Standby, TimeSpent }
+import ./standby { Calendar, Duty, Standby, TimeSpent }
 import ./timeline { Stretch }
 import ./week { Weekday }
 
@@ -36,8 +36,32 @@ PayTooLarge is Shown {
   fn text(self) -> Text { "the pay for {@person} is too large to work out" }
 }
 
-// A rate's units are hundredths of a cent an hour, so seconds times those come to this in a cent.
-const price_units_per_cent = 3600 * 100
+// A rate's units are hundredths of a cent an hour, so microseconds times those come to this in a
+// cent.
+const price_units_per_cent = 3_600_000_000 * 100
+
+pub fn Terms.calendar(self) -> Calendar {
+  claim every day: Weekday { result.weekend.has(day) == @weekend_days.has(day) }
+  claim every date: time.Date { result.holidays.has(date) == @holidays.has(date) }
+
+  Calendar { weekend: Set.of(@weekend_days), holidays: Set.of(@holidays) }
+}
+
+// What's owed before any rounding, in 360,000,000,000ths of a cent.
+pub spec fn earnings(on_call: Standby, terms: Terms) -> Int {
+  earnings_at(terms.first, on_call.first) + earnings_at(terms.second, on_call.second)
+}
+
+spec fn earnings_at(rates: Rates, spent: TimeSpent) -> Int {
+  spent.weekday.micros() * rates.weekday.units
+    + spent.weekend.micros() * rates.weekend.units
+    + spent.holiday.micros() * rates.holiday.units
+}
+
+// Half a cent goes to the person.
+pub spec fn is_nearest_cent(paid: Money, earned: Int) -> Bool {
+  -180_000_000_000 < paid.units * 360_000_000_000 - earned <= 180_000_000_000
+}
 
 // Returns a statement for each of `people`, in that order, even if they were never on call.
 pub fn statements(
@@ -48,8 +72,25 @@ pub fn statements(
 ) -> List<Statement> {
   proved require timeline.are_end_to_end(stretches)
 
-  calendar = Calendar { weekend: Set.of(terms.weekend_days), holidays: Set.of(terms.holidays) }
-  totals = standby.tally(stretches, calendar, in_zone)
+  claim if succeeds { result.map(statement => statement.person) == people }
+  claim if succeeds {
+    every statement in result {
+      is_nearest_cent(statement.pay, earnings(statement.standby, terms))
+    }
+  }
+
+  claim if succeeds {
+    every statement in result {
+      every duty: Duty {
+        if duty.person == statement.person {
+          statement.standby.in_role(duty.role).on(duty.kind)
+            == standby.time_in_stretches(duty, stretches, terms.calendar(), in_zone)
+        }
+      }
+    }
+  }
+
+  totals = standby.tally(stretches, terms.calendar(), in_zone)
   people.map(person => {
     on_call = totals.by_person.get(person) else Standby {}
     Statement {
@@ -64,21 +105,14 @@ pub fn statements(
 // Rounds once, on the total, with half a cent going to the person. Returns none if the amount
 // doesn't fit in Money.
 fn pay_for(on_call: Standby, terms: Terms) -> Money? {
-  spec earned = earnings(on_call.first, terms.first) + earnings(on_call.second, terms.second)
+  spec earned = earnings(on_call, terms)
 
-  claim if result is some(paid) { -180_000 < paid.units * 360_000 - earned <= 180_000 }
-  claim if 0 <= earned <= Int.max_value() * 360_000 { result is not none }
+  claim if result is some(paid) { is_nearest_cent(paid, earned) }
+  claim if 0 <= earned <= Int.max_value() * 360_000_000_000 { result is not none }
 
   exact = price(on_call.first, terms.first) + price(on_call.second, terms.second)
   cents = (exact + price_units_per_cent / 2).floor_div(price_units_per_cent)
   Money.units(try Int.of(cents))
-}
-
-// What's owed before any rounding, in 360,000ths of a cent.
-spec fn earnings(spent: TimeSpent, rates: Rates) -> Int {
-  spent.weekday.seconds() * rates.weekday.units
-    + spent.weekend.seconds() * rates.weekend.units
-    + spent.holiday.seconds() * rates.holiday.units
 }
 
 fn price(spent: TimeSpent, rates: Rates) -> i128 {
@@ -87,7 +121,7 @@ fn price(spent: TimeSpent, rates: Rates) -> i128 {
     + price_at(rates.holiday, spent.holiday)
 }
 
-fn price_at(rate: HourlyRate, length: Duration) -> i128 { i128(rate.units) * length.seconds() }
+fn price_at(rate: HourlyRate, length: Duration) -> i128 { i128(rate.units) * length.micros() }
 
 fn holiday_share(on_call: Standby, all_holidays: Duration) -> HolidayShare? {
   if all_holidays == 0s { return none }
