@@ -6,9 +6,11 @@ import tzdata
 import zone { Zone }
 import ./clock { is_during, minute_at, moment_of }
 import ./cover { Gap }
+import ./paid_time { time_in_shifts }
 import ./pay { Statement }
 import ./schedule { Schedule }
 import ./shifts { Shift }
+import ./standby { Duty, time_in_stretches }
 import ./team { Team }
 import ./timeline
 import ./wall { Span }
@@ -26,13 +28,6 @@ pub data OutsideCalendar {}
 
 OutsideCalendar is Shown {
   fn text(self) -> Text { "the period has to be within the years 0 to 9999 in UTC" }
-}
-
-// Says that at each of its moments, the shift has the cover that the schedule gives.
-pub spec fn follows(shift: Shift, schedule: Schedule, in_zone: Zone) -> Bool {
-  every moment: Moment {
-    if shift.has(moment) { schedule.gives(shift.cover, minute_at(moment, in_zone)) }
-  }
 }
 
 pub spec fn respects_absences(shift: Shift, schedule: Schedule, in_zone: Zone) -> Bool {
@@ -80,7 +75,7 @@ pub fn report(team: Team, period: Span) -> Report {
   }
 
   claim if succeeds {
-    every shift in result.timeline { follows(shift, team.schedule, result.zone) }
+    every shift in result.timeline { shift.follows(team.schedule, result.zone) }
   }
 
   // Nobody is on call while absent.
@@ -98,6 +93,19 @@ pub fn report(team: Team, period: Span) -> Report {
     }
   }
 
+  // Each person is paid for just their time in the timeline.
+  claim if succeeds { team.pay.calendar() returns _ }
+  claim if succeeds {
+    every statement in result.statements {
+      every duty: Duty {
+        if duty.person == statement.person {
+          statement.standby.in_role(duty.role).on(duty.kind)
+            == time_in_shifts(duty, result.timeline, team.pay.calendar(), result.zone)
+        }
+      }
+    }
+  }
+
   team.validate()
   in_zone = team.time_zone()
   (start, end) = (moment_of(period.from, in_zone), moment_of(period.until, in_zone))
@@ -107,12 +115,24 @@ pub fn report(team: Team, period: Span) -> Report {
 
   stretches = timeline.flatten(team.schedule, period)
   real_shifts = shifts.in_real_time(stretches, period, in_zone)
-  Report {
-    zone: in_zone,
-    timeline: real_shifts,
-    uncovered: gaps_in(real_shifts),
-    statements: pay.statements(team.people, stretches, team.pay, in_zone),
+  statements = pay.statements(team.people, stretches, team.pay, in_zone)
+  prove every shift in real_shifts { shift.follows(team.schedule, in_zone) }
+  prove every duty: Duty {
+    time_in_stretches(duty, stretches, team.pay.calendar(), in_zone)
+      == time_in_shifts(duty, real_shifts, team.pay.calendar(), in_zone)
+  } by {
+    paid_time.stretches_match_shifts(
+      duty,
+      stretches,
+      real_shifts,
+      period,
+      team.schedule,
+      team.pay.calendar(),
+      in_zone,
+    )
   }
+
+  Report { zone: in_zone, timeline: real_shifts, uncovered: gaps_in(real_shifts), statements }
 }
 
 fn gaps_in(all_shifts: [Shift]) -> List<Uncovered> {

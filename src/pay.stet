@@ -72,6 +72,7 @@ pub fn statements(
 ) -> List<Statement> {
   proved require timeline.are_end_to_end(stretches)
 
+  claim if succeeds { terms.calendar() returns _ }
   claim if succeeds { result.map(statement => statement.person) == people }
   claim if succeeds {
     every statement in result {

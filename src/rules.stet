@@ -1,9 +1,10 @@
 // Rules about whole reports, which follow from the claims on `oncall.report`. None of this runs.
 import zone { Zone }
 import ./clock { is_during, minute_at, moment_of }
-import ./cover { is_planned }
+import ./cover { Role, is_planned }
 import ./layers { Name }
 import ./oncall { Report, report }
+import ./paid_time { length_of_shifts }
 import ./schedule { Schedule }
 import ./shifts
 import ./team { Team }
@@ -114,6 +115,33 @@ proof fn absent_means_away(
     prove every absence in schedule.absences {
       absence.during.has(minute_at(moment, found.zone))
         == is_during(moment, absence.during, found.zone)
+    }
+  }
+}
+
+// The time that someone is paid for in a role comes to just the length of their shifts in it.
+pub proof fn paid_time_is_time_on_call(team: Team, period: Span, role: Role) {
+  claim if report(team, period) returns found {
+    every statement in found.statements {
+      spent = statement.standby.in_role(role)
+      spent.weekday.micros() + spent.weekend.micros() + spent.holiday.micros()
+        == length_of_shifts(statement.person, role, found.timeline)
+    }
+  }
+
+  if report(team, period) returns found {
+    prove every statement in found.statements {
+      spent = statement.standby.in_role(role)
+      spent.on(:weekday) + spent.on(:weekend) + spent.on(:holiday)
+        == length_of_shifts(statement.person, role, found.timeline)
+    } by {
+      paid_time.kinds_add_up(
+        statement.person,
+        role,
+        found.timeline,
+        team.pay.calendar(),
+        found.zone,
+      )
     }
   }
 }

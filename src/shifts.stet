@@ -1,7 +1,8 @@
 // The timeline in real time, as it's reported.
 import zone { Zone }
-import ./clock { is_during, moment_of }
+import ./clock { is_during, minute_at, moment_of }
 import ./cover { Cover }
+import ./schedule { Schedule }
 import ./timeline { Stretch }
 import ./wall { Span }
 
@@ -27,18 +28,34 @@ pub spec fn Shift.comes_from(self, stretches: [Stretch], in_zone: Zone) -> Bool 
   }
 }
 
+// Says that at each of its moments, the shift has the cover that the schedule gives.
+pub spec fn Shift.follows(self, schedule: Schedule, in_zone: Zone) -> Bool {
+  every moment: Moment {
+    if @has(moment) { schedule.gives(@cover, minute_at(moment, in_zone)) }
+  }
+}
+
+pub spec fn run_end_to_end(shifts: [Shift], start: Moment, end: Moment) -> Bool {
+  if shifts.size == 0 { return start == end }
+
+  shifts[0].from == start
+    and shifts[shifts.size - 1].until == end
+    and every i in 1..shifts.size { shifts[i - 1].until == shifts[i].from }
+}
+
 // Leaves out the stretches that the clocks skip, and joins neighbors that have the same cover.
 pub fn in_real_time(stretches: [Stretch], period: Span, in_zone: Zone) -> List<Shift> {
   proved require timeline.run_end_to_end(stretches, period.from.minute, period.until.minute)
 
   claim fill(result, moment_of(period.from, in_zone), moment_of(period.until, in_zone))
+  claim run_end_to_end(result, moment_of(period.from, in_zone), moment_of(period.until, in_zone))
   claim every shift in result { shift.comes_from(stretches, in_zone) }
 
   start = moment_of(period.from, in_zone)
   var shifts = List<Shift>(), from = start
   for done, stretch in stretches {
     invariant start <= from and fill(shifts, start, from)
-    invariant if shifts.last() is some(last) { last.until == from }
+    invariant run_end_to_end(shifts, start, from)
     invariant from
       == if done > 0 { moment_of(stretches[done - 1].during.until, in_zone) } else { start }
     invariant every shift in shifts { shift.comes_from(stretches, in_zone) }

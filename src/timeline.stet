@@ -18,6 +18,13 @@ pub spec fn run_end_to_end(stretches: [Stretch], from: Int, until: Int) -> Bool 
     and are_end_to_end(stretches)
 }
 
+// Says that in each of its minutes, the stretch has the cover that the schedule gives.
+pub spec fn Stretch.follows(self, schedule: Schedule) -> Bool {
+  every minute: Minute {
+    if @during.has(minute) { schedule.gives(@cover, minute) }
+  }
+}
+
 // Says that the stretch puts nobody on call during any part of their absence.
 pub spec fn respects_absences(stretch: Stretch, schedule: Schedule) -> Bool {
   every absence in schedule.absences {
@@ -36,12 +43,7 @@ pub fn flatten(schedule: Schedule, period: Span) -> List<Stretch> {
     result.count(stretch => stretch.during.has(minute)) == if period.has(minute) { 1 } else { 0 }
   }
 
-  claim every stretch in result {
-    every minute: Minute {
-      if stretch.during.has(minute) { schedule.gives(stretch.cover, minute) }
-    }
-  }
-
+  claim every stretch in result { stretch.follows(schedule) }
   claim every stretch in result { respects_absences(stretch, schedule) }
 
   var stretches = List<Stretch>(), from = period.from
