@@ -106,6 +106,8 @@ pub fn report(team: Team, period: Span) -> Report {
     }
   }
 
+  claim if succeeds { team.is_valid() }
+
   team.validate()
   in_zone = team.time_zone()
   (start, end) = (moment_of(period.from, in_zone), moment_of(period.until, in_zone))

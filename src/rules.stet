@@ -5,10 +5,11 @@ import ./cover { Role, is_planned }
 import ./layers { Name }
 import ./oncall { Report, report }
 import ./paid_time { length_of_shifts }
+import ./pay { Statement }
 import ./schedule { Schedule }
 import ./shifts
-import ./team { Team }
-import ./wall { Span }
+import ./team { Team, names_only }
+import ./wall { Minute, Span }
 
 // Taking a swap away changes nobody's place at any moment outside that swap. The two reports may
 // even be for different periods.
@@ -143,5 +144,46 @@ pub proof fn paid_time_is_time_on_call(team: Team, period: Span, role: Role) {
         found.zone,
       )
     }
+  }
+}
+
+// Nobody is on call without being paid, or is paid twice.
+pub proof fn whoever_is_on_call_has_one_statement(team: Team, period: Span, person: Name) {
+  claim if report(team, period) returns found
+      and found.timeline.any(shift => shift.cover.calls(person)) {
+    found.statements.count(statement => statement.person == person) == 1
+  }
+
+  if report(team, period) returns found
+      and found.timeline.first_where(shift => shift.cover.calls(person)) is some(shift) {
+    minute = minute_at(shift.from, found.zone)
+    prove shift.has(shift.from)
+    prove team.schedule.order_at(minute).has(person)
+    order_has_only_the_people(team, minute)
+    prove every i, statement in found.statements { statement.person == team.people[i] }
+    prove every later in 0..team.people.size {
+      every earlier in 0..later { team.people[earlier] != team.people[later] }
+    }
+
+    one_statement_each(found.statements, person)
+    if team.people.find(person) is some(place) { prove found.statements[place].person == person }
+  }
+}
+
+proof fn order_has_only_the_people(team: Team, minute: Minute) {
+  require names_only(team.schedule, team.people)
+
+  claim every person in team.schedule.order_at(minute) { team.people.has(person) }
+}
+
+proof fn one_statement_each(statements: [Statement], person: Name) {
+  require every later, statement in statements {
+    every earlier in 0..later { statements[earlier].person != statement.person }
+  }
+
+  claim statements.count(statement => statement.person == person) <= 1
+
+  if statements.size > 0 {
+    one_statement_each(statements[..statements.size - 1], person)
   }
 }

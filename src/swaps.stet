@@ -7,13 +7,27 @@ import ./wall { Span }
 pub data Swap { between: (Name, Name), during: Span }
   where between.0 != between.1, "must be between two different people"
 
+// Says that the swaps share a minute, and are between the same two people.
+pub spec fn Swap.clashes_with(self, other: Swap) -> Bool {
+  pair = [other.between.0, other.between.1]
+  pair.has(@between.0)
+    and pair.has(@between.1)
+    and max(@during.from.minute, other.during.from.minute)
+      < min(@during.until.minute, other.during.until.minute)
+}
+
 pub fn Swap.undoes(self, other: Swap) -> Bool {
+  claim result == @clashes_with(other)
+
   @during.overlaps(other.during)
     and (@between == other.between or (@between.1, @between.0) == other.between)
 }
 
 // Who has this person's place once all of these swaps have been made.
 pub spec fn holder_after(person: Name, swaps: [Swap]) -> Name {
+  claim result == person
+    or any swap in swaps { result == swap.between.0 or result == swap.between.1 }
+
   last = swaps.last() else return person
   before = holder_after(person, swaps[..swaps.size - 1])
   if before == last.between.0 { return last.between.1 }

@@ -39,29 +39,78 @@ pub fn from_json(source: [u8]) -> Team { json.decode_strict<Team>(source) }
 
 pub fn Team.time_zone(self) -> Zone { tzdata.load(@zone) else fail Problem.unknown_zone(@zone) }
 
+pub spec fn Team.is_valid(self) -> Bool {
+  are_different_people(@people)
+    and names_only(@schedule, @people)
+    and have_no_clash(@schedule.swaps)
+}
+
+spec fn are_different_people(people: [Name]) -> Bool {
+  every later, person in people {
+    every earlier in 0..later {
+      unicode.name_key(people[earlier]) != unicode.name_key(person)
+    }
+  }
+}
+
+pub spec fn names_only(schedule: Schedule, people: [Name]) -> Bool {
+  (every layer in schedule.layers {
+    every person in layer.people { people.has(person) }
+  })
+    and (every swap in schedule.swaps { people.has(swap.between.0) and people.has(swap.between.1) })
+    and every absence in schedule.absences { people.has(absence.person) }
+}
+
+spec fn have_no_clash(swaps: [Swap]) -> Bool {
+  every later, swap in swaps {
+    every earlier in 0..later { not swap.clashes_with(swaps[earlier]) }
+  }
+}
+
 // Fails with the first mistake that would give a wrong timeline without anyone noticing.
 pub fn Team.validate(self) {
+  claim succeeds == @is_valid()
+
   check_people(@people)
-  check_names(@schedule, Set.of(@people))
+  check_names(@schedule, @people)
   check_swaps(@schedule.swaps)
 }
 
 // "Ann" and "ann" are taken for one person, who could otherwise be their own backup.
 fn check_people(people: [Name]) {
+  claim succeeds == are_different_people(people)
+
   var keys = Set<Text>()
-  for person in people {
+  for done, person in people {
+    invariant are_different_people(people[..done])
+    invariant every key: Text {
+      keys.has(key) == any earlier in 0..done { unicode.name_key(people[earlier]) == key }
+    }
+
     if not keys.add(unicode.name_key(person)) { fail Problem.listed_twice(person) }
   }
 }
 
 // A misspelled name would go unpaid, or be called while its owner is absent.
-fn check_names(schedule: Schedule, people: Set<Name>) {
+fn check_names(schedule: Schedule, listed: [Name]) {
+  claim succeeds == names_only(schedule, listed)
+
+  people = Set.of(listed)
   for index, layer in schedule.layers {
+    invariant every earlier in schedule.layers[..index] {
+      every person in earlier.people { listed.has(person) }
+    }
+
     for person in layer.people { check_name(person, people, "layers[{index}]") }
   }
 
   for index, swap in schedule.swaps {
-    for person in [swap.between.0, swap.between.1] { check_name(person, people, "swaps[{index}]") }
+    invariant every earlier in schedule.swaps[..index] {
+      listed.has(earlier.between.0) and listed.has(earlier.between.1)
+    }
+
+    check_name(swap.between.0, people, "swaps[{index}]")
+    check_name(swap.between.1, people, "swaps[{index}]")
   }
 
   for index, absence in schedule.absences {
@@ -75,6 +124,8 @@ fn check_name(person: Name, people: Set<Name>, place: Str) {
 
 // If both people write down the same swap, the second entry would swap them back.
 fn check_swaps(swaps: [Swap]) {
+  claim succeeds == have_no_clash(swaps)
+
   for later, swap in swaps {
     if swaps[..later].find_where(other => swap.undoes(other)) is some(earlier) {
       fail Problem.swaps_cancel_out(earlier, later)
