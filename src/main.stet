@@ -1,4 +1,7 @@
 // The command: reads a team's file, and prints its report for a range of days.
+
+must only panic explicitly
+
 import cli
 import io
 import system

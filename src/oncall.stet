@@ -106,7 +106,15 @@ pub fn report(team: Team, period: Span) -> Report {
     }
   }
 
+  // A mistaken team is refused, and a sound one gets its report.
   claim if succeeds { team.is_valid() }
+  claim if team.is_valid()
+      and team.pay.is_modest()
+      and tzdata.load(team.zone) is some(named)
+      and time.min_millis <= moment_of(period.from, named).ms()
+      and moment_of(period.until, named).ms() <= time.max_millis {
+    succeeds
+  }
 
   team.validate()
   in_zone = team.time_zone()

@@ -58,6 +58,13 @@ spec fn earnings_at(rates: Rates, spent: TimeSpent) -> Int {
     + spent.holiday.micros() * rates.holiday.units
 }
 
+// Says that no rate is over ten million an hour, so that any period's pay fits in Money.
+pub spec fn Terms.is_modest(self) -> Bool {
+  every rates in [@first, @second] {
+    rates.weekday <= 10_000_000 and rates.weekend <= 10_000_000 and rates.holiday <= 10_000_000
+  }
+}
+
 // Half a cent goes to the person.
 pub spec fn is_nearest_cent(paid: Money, earned: Int) -> Bool {
   -180_000_000_000 < paid.units * 360_000_000_000 - earned <= 180_000_000_000
@@ -72,6 +79,7 @@ pub fn statements(
 ) -> List<Statement> {
   proved require timeline.are_end_to_end(stretches)
 
+  claim if terms.is_modest() { succeeds }
   claim if succeeds { terms.calendar() returns _ }
   claim if succeeds { result.map(statement => statement.person) == people }
   claim if succeeds {
@@ -110,6 +118,7 @@ fn pay_for(on_call: Standby, terms: Terms) -> Money? {
 
   claim if result is some(paid) { is_nearest_cent(paid, earned) }
   claim if 0 <= earned <= Int.max_value() * 360_000_000_000 { result is not none }
+  claim if terms.is_modest() { result is not none }
 
   exact = price(on_call.first, terms.first) + price(on_call.second, terms.second)
   cents = (exact + price_units_per_cent / 2).floor_div(price_units_per_cent)
