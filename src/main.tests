@@ -7,9 +7,20 @@ with scenarios
 
 const example_report: [u8] = embed "../examples/report.txt"
 
+// Its report has odd minutes, both kinds of gap, and a holiday whose first hour comes twice.
+// The two reports were worked out by hand.
+const havana: [u8] = embed "samples/havana.json"
+const havana_tables: [u8] = embed "samples/havana-report.txt"
+const havana_json: [u8] = embed "samples/havana-report.json"
+
 fn with_files(scene: fn()) {
   typo = example_with(`"person": "Dee"`, `"person": "Di"`)
-  scenarios.run(main, autostart: false, files: [("team.json", example), ("typo.json", typo)], scene)
+  scenarios.run(
+    main,
+    autostart: false,
+    files: [("team.json", example), ("typo.json", typo), ("havana.json", havana)],
+    scene,
+  )
 }
 
 test "the example prints its report" {
@@ -40,6 +51,15 @@ test "--json gives the same report to programs" {
     expect dee.at("seconds_first").json() == `{"weekday":0,"weekend":61200,"holiday":0}`
     expect dee.at("seconds_second").json() == `{"weekday":0,"weekend":0,"holiday":32400}`
     expect dee.at("holiday_share").json() == `{"first":0.0,"second":37.5}`
+  })
+}
+
+test "all of an awkward report is printed, as tables and as JSON" {
+  with_files(() => {
+    command = "havana.json --from 2024-11-02 --to 2024-11-04"
+    expect run_command(command) == CommandResult { stdout: havana_tables.utf8_lossy() }
+    expect run_command("{command} --json")
+      == CommandResult { stdout: json.parse(havana_json).json() + "\n" }
   })
 }
 

@@ -1,3 +1,4 @@
+import zone
 import ./helpers { at, window }
 import ./wall { WallTime }
 
@@ -16,6 +17,10 @@ test "a window inside one day is closed on the others" {
 
 test "weekdays agree with the calendar" (moment: WallTime) {
   expect Int(weekday_at(moment.minute)) + 1 == moment.date().weekday()
+}
+
+test "a weekday is written as the calendar abbreviates it" (moment: WallTime) {
+  expect "{weekday_at(moment.minute)}" == zone.format("%a", moment.date().start_of_day())
 }
 
 test "a time of the week reads back as it was printed" (moment: WeekTime) {
