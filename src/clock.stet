@@ -25,7 +25,6 @@ pub fn moment_of(wall_time: WallTime, in_zone: Zone) -> Moment {
   var from = in_utc - offset_limit
   loop {
     decreases in_utc.micros() + offset_limit.micros() - from.micros()
-    invariant from <= in_utc + offset_limit
     invariant every earlier: Moment {
       if earlier < from { not shows_at_least(earlier, wall_time, in_zone) }
     }

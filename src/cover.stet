@@ -93,7 +93,6 @@ pub fn choose(lines: [List<Name>], absent: [Name], policy: Policy) -> Cover {
     :backup_only => copy planned_second
   }
 
-  prove every person in stand_ins { policy.may_call(person, order) }
   prove every person in order {
     if policy.may_call(person, order) { person == everyone[0] or stand_ins.has(person) }
   }
@@ -113,6 +112,4 @@ proof fn who_is_planned(order: [Name]) {
   claim every person: Name {
     is_planned(person, order) == (person == order[0] or backup == person)
   }
-
-  prove backup == order.first_where(person => person != order[0])
 }

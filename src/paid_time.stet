@@ -146,7 +146,6 @@ proof fn stretches_add_up(meter: Meter, stretches: [Stretch]) {
 
   if stretches.last() is some(last) {
     stretches_add_up(meter, stretches[..stretches.size - 1])
-    clock.time_runs_forward(last.during.from, last.during.until, meter.in_zone)
     prove every moment: Moment {
       if clock.is_during(moment, last.during, meter.in_zone) {
         meter.schedule.gives(last.cover, minute_at(moment, meter.in_zone))

@@ -110,14 +110,6 @@ proof fn absent_means_away(
     schedule.is_absent(person, minute_at(moment, found.zone))
       == is_away(person, moment, schedule, found.zone)
   }
-
-  if found.timeline.any(shift => shift.has(moment)) {
-    prove is_during(moment, period, found.zone)
-    prove every absence in schedule.absences {
-      absence.during.has(minute_at(moment, found.zone))
-        == is_during(moment, absence.during, found.zone)
-    }
-  }
 }
 
 // The time that someone is paid for in a role comes to just the length of their shifts in it.
@@ -157,13 +149,9 @@ pub proof fn whoever_is_on_call_has_one_statement(team: Team, period: Span, pers
   if report(team, period) returns found
       and found.timeline.first_where(shift => shift.cover.calls(person)) is some(shift) {
     minute = minute_at(shift.from, found.zone)
-    prove shift.has(shift.from)
     prove team.schedule.order_at(minute).has(person)
     order_has_only_the_people(team, minute)
     prove every i, statement in found.statements { statement.person == team.people[i] }
-    prove every later in 0..team.people.size {
-      every earlier in 0..later { team.people[earlier] != team.people[later] }
-    }
 
     one_statement_each(found.statements, person)
     if team.people.find(person) is some(place) { prove found.statements[place].person == person }

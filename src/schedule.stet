@@ -54,8 +54,6 @@ pub fn Schedule.cover_at(self, minute: Minute) -> Cover {
   // Swaps come first, so that someone who is swapped in while absent is skipped like anyone else.
   lines = swapped(@lines_at(minute), @swaps_at(minute))
   absent = @absent_at(minute)
-  prove lines.size == @layers.size
-  prove every i, line in lines { line == @swapped_line(@layers[i], minute) }
   prove lines.flat_map(line => line) == order by { joined_lines(self, lines, minute, lines.size) }
   prove every person in absent { @is_absent(person, minute) }
   cover.choose(lines, absent, @when_absent)

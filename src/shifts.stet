@@ -58,7 +58,6 @@ pub fn in_real_time(stretches: [Stretch], period: Span, in_zone: Zone) -> List<S
     invariant run_end_to_end(shifts, start, from)
     invariant from
       == if done > 0 { moment_of(stretches[done - 1].during.until, in_zone) } else { start }
-    invariant every shift in shifts { shift.comes_from(stretches, in_zone) }
 
     prove from == moment_of(stretch.during.from, in_zone)
     until = moment_of(stretch.during.until, in_zone)

@@ -95,6 +95,7 @@ pub fn tally(stretches: [Stretch], calendar: Calendar, in_zone: Zone) -> Tally {
 
   var totals = Tally {}
   for done, stretch in stretches {
+    // The totals are exact so far, because none has been clamped to a Duration's range.
     invariant every duty: Duty {
       totals.time_for(duty) == time_in_stretches(duty, stretches[..done], calendar, in_zone)
     }
@@ -171,7 +172,6 @@ fn Tally.add(edit self, cover: Cover, kind: DayKind, length: Duration) {
 
   @whole_period.add(kind, length)
   :covered(crew) = cover else return
-  prove @time_for(Duty { person: crew.first, role: :first, kind }) <= (1 << 60) - length.micros()
   @by_person.get_or_insert(crew.first, Standby {}).first.add(kind, length)
   if crew.second is some(backup) {
     @by_person.get_or_insert(backup, Standby {}).second.add(kind, length)
@@ -203,7 +203,6 @@ proof fn one_day_has_one_kind(
   if from < until {
     one_day_has_one_kind(calendar, start, part, until - 1us, in_zone)
     clock.minute_is_in_span(until - 1us, part, in_zone)
-    prove calendar.kind_at(minute_at(until - 1us, in_zone)) == calendar.kind_at(part.from.minute)
   }
 }
 

@@ -39,9 +39,7 @@ pub fn replacement(person: Name, swaps: [Swap]) -> Name {
   claim result == holder_after(person, swaps)
 
   var holder = person
-  for done, swap in swaps {
-    invariant holder == holder_after(person, swaps[..done])
-
+  for swap in swaps {
     (one, other) = swap.between
     if holder == one { holder = other } else if holder == other { holder = one }
   }

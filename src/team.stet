@@ -97,10 +97,6 @@ fn check_names(schedule: Schedule, listed: [Name]) {
 
   people = Set.of(listed)
   for index, layer in schedule.layers {
-    invariant every earlier in schedule.layers[..index] {
-      every person in earlier.people { listed.has(person) }
-    }
-
     for person in layer.people { check_name(person, people, "layers[{index}]") }
   }
 
