@@ -75,8 +75,3 @@ pub proof fn minute_is_in_span(moment: Moment, span: Span, in_zone: Zone) {
   about is_during(moment, span, in_zone)
   claim span.has(minute_at(moment, in_zone))
 }
-
-// Returns the time that really passes during a span.
-pub fn elapsed(span: Span, in_zone: Zone) -> Duration {
-  moment_of(span.until, in_zone) - moment_of(span.from, in_zone)
-}

@@ -3,6 +3,11 @@ import ./helpers { at, london, span, wall_time }
 
 fn in_utc(text: Str) -> Text { zone.format("%F %R", moment_of(wall_time(text), london())) }
 
+// Returns the time that really passes during a span.
+fn elapsed(span: Span, in_zone: Zone) -> Duration {
+  moment_of(span.until, in_zone) - moment_of(span.from, in_zone)
+}
+
 test "a time that the clocks skip means the moment of the jump" {
   expect in_utc("2027-03-28 00:59") == "2027-03-28 00:59"
   expect in_utc(each("2027-03-28 01:00", "2027-03-28 01:59", "2027-03-28 02:00"))

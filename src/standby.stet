@@ -135,9 +135,9 @@ fn Tally.add_stretch(edit self, stretch: Stretch, calendar: Calendar, in_zone: Z
   }
 
   parts = stretch.during.split_at_midnight()
+  var now = moment_of(stretch.during.from, in_zone)
   for done, part in parts {
-    spec now = if done == 0 { start } else { moment_of(parts[done - 1].until, in_zone) }
-
+    invariant now == if done == 0 { start } else { moment_of(parts[done - 1].until, in_zone) }
     invariant start <= now
     invariant every duty: Duty {
       @time_for(duty)
@@ -149,10 +149,12 @@ fn Tally.add_stretch(edit self, stretch: Stretch, calendar: Calendar, in_zone: Z
           }
     }
 
+    until = moment_of(part.until, in_zone)
     prove now == moment_of(part.from, in_zone)
     proof clock.time_runs_forward(part.from, part.until, in_zone)
-    proof one_day_has_one_kind(calendar, start, part, moment_of(part.until, in_zone), in_zone)
-    @add(stretch.cover, calendar.kind_of_day(part.from), clock.elapsed(part, in_zone))
+    proof one_day_has_one_kind(calendar, start, part, until, in_zone)
+    @add(stretch.cover, calendar.kind_of_day(part.from), until - now)
+    now = until
   }
 }
 
