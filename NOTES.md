@@ -36,7 +36,10 @@ SPEC.md is a short brief, so these were decided without the owner.
   people, the team is refused, since the second would undo the first.
 - A minute can have a first and no second, and isn't uncovered. It never has a second alone.
 - Each gap says whether no layer applied, or everyone who could be called was absent.
+- Under `layer_below`, a backup who is also next in the layer below moves up when the first is absent,
+  and a new backup is called.
 - Days run from midnight to midnight for pay. A holiday on a weekend is paid as a holiday only.
+- If the clocks go back across midnight after it has struck, the repeated time is paid as the new day.
 - Rates have up to four decimal places. Each person's total is rounded once to two, with a half
   rounding up.
 - A share of holidays is out of all the period's holiday time, including any that was uncovered. It's

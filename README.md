@@ -57,20 +57,45 @@ Ten years with 60 people, 1,770 swaps and 6,000 absences take about a second. Th
 the square of the number of swaps and absences.
 
 ## What's proved
-The schedule is flattened in wall-clock time, and then placed in real time. For calls that return:
+These hold of the report that `oncall.report` returns, in real time, for any team, period and zone.
+The claims are on that function, in src/rules.stet, and on `Crew` in src/cover.stet.
 
-- Every moment of the period is in exactly one shift, which either has one first responder or is
-  listed as uncovered.
+- Every moment of the period has exactly one first responder or is in exactly one uncovered stretch,
+  and never both. The uncovered list has just the timeline's gaps, in order, each with the right
+  reason.
 - Nobody is their own backup.
-- In wall-clock time, nobody is on call during any part of their absence.
-- In wall-clock time, taking a swap away changes no minute outside that swap.
-- Given each layer's order and a list of who is absent, whoever heads the top layer is first unless
-  they're on that list. Except under `backup_only`, there's a gap only if everyone is on it.
-- Given a person's time on call, their pay is the exact amount rounded to the nearest cent.
+- Nobody is on call at any moment of their absence.
+- Taking a swap away changes nobody's place at any moment outside that swap.
+- Whoever's turn it is in the top layer that applies, after any swaps, is first unless they're
+  absent. The next different person is on call too unless they're absent.
+- Under each policy, there's no gap, and no first without a second, while someone else whom the
+  policy may call is there. Nobody is called whom it may not call.
+- Each of `people` has one statement, and nobody else is ever on call. A statement's time is just
+  that person's time in the timeline, for each role and kind of day. Their pay is that time at the
+  team's rates, rounded to the nearest cent.
+- A team is refused if it has an unknown name or zone, a person twice, or two swaps that would undo
+  each other. Any other is accepted, if the period is within the calendar and no rate is over ten
+  million an hour.
+
+In all of these, a wall-clock time means the first moment at which the zone's clocks show that time
+or a later one. So an absence that ends during a repeated hour is over for all of the second pass.
+
+The proofs start from a `Team` and stop at a `Report`. They take the built-in zone rules, and the
+claims of Stet's own libraries, as given. They cover calls that return, and don't show that every
+call does. No index, sum or range check in this program can fail.
 
 ## What's only tested
-Whose turn it is in a layer, who a swap or a policy puts in a place, that nobody is skipped outside
-their absences, and that each shift keeps its people when it's placed in real time. Also adding up
-time on call, holiday shares, reading the file and printing the report. Besides examples, whole
-reports on generated schedules are compared with a slow model, over weekends when the clocks change.
-That time never runs backward in a zone is checked as the program runs.
+- Which stand-in a policy picks when it has several, and which place each of the two then has.
+- Holiday shares.
+- That neighboring shifts with the same people are joined.
+- Reading the team's file, the command line, printing the report, and the exit codes.
+
+Besides examples, whole reports on generated teams are compared with a slow model, to the minute. It
+runs across eleven clock changes in ten zones, including those at midnight and one that skips a day,
+with any weekend days and with several swaps between the same two people. A script checks the
+built program's JSON over ten busy years.
+
+## What's checked as it runs
+A value that's built in code, such as a `Span` that ends before it starts, panics if it breaks its
+type's rule. From a file, it's refused. The program's one explicit panic is for a holiday share that
+can't be worked out, which would take a bug.

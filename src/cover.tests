@@ -29,6 +29,10 @@ test "layer_below fills just the empty place from below, and then from the top l
   expect describe(choose(stack, ["Dee", "Ann", "Bo"], :layer_below)) == "Eve/Fay"
 }
 
+test "under layer_below, a backup who is next in the layer below moves up" {
+  expect describe(choose([["Dee", "Eve"], ["Eve", "Ann"]], ["Dee"], :layer_below)) == "Eve/Ann"
+}
+
 test "backup_only calls nobody in" {
   expect describe(choose(stack, ["Dee"], :backup_only)) == "Eve"
   expect describe(choose(stack, ["Eve"], :backup_only)) == "Dee"
