@@ -82,7 +82,7 @@ or a later one. So an absence that ends during a repeated hour is over for all o
 
 The proofs start from a `Team` and stop at a `Report`. They take the built-in zone rules, and the
 claims of Stet's own libraries, as given. They cover calls that return, and don't show that every
-call does. No index, sum or range check in this program can fail.
+call does, though no index, overflow or range check inside src/ can fail.
 
 ## What's only tested
 - Which stand-in a policy picks when it has several, and which place each of the two then has.
@@ -96,6 +96,6 @@ with any weekend days and with several swaps between the same two people. A scri
 built program's JSON over ten busy years.
 
 ## What's checked as it runs
-A value that's built in code, such as a `Span` that ends before it starts, panics if it breaks its
-type's rule. From a file, it's refused. The program's one explicit panic is for a holiday share that
-can't be worked out, which would take a bug.
+A caller's code panics if it builds a value that breaks its type's rule, such as a `Span` that ends
+before it starts. In a file, such a value is refused. The program's one explicit panic is for a
+holiday share that can't be worked out, which would take a bug.
