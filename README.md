@@ -44,11 +44,11 @@ It touches no file and no clock. From a module in src/:
 
 ```stet
 import ./oncall
-import ./team
+import ./team { Team }
 import ./wall { Span }
 
 pub fn pay_slips(source: [u8], period: Span) -> List<Text> {
-  report = oncall.report(team.from_json(source), period)
+  report = oncall.report(Team.from_json(source), period)
   report.statements.map(statement => "{statement.person} is owed {statement.pay}")
 }
 ```

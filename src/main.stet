@@ -8,9 +8,9 @@ import system
 import time
 import ./json_report
 import ./oncall
-import ./team
+import ./team { Team }
 import ./text_report
-import ./wall { Span }
+import ./wall { Span, WallTime }
 
 // Prints who is on call, the uncovered stretches, and each person's pay and share of holidays.
 data Options {
@@ -30,10 +30,10 @@ fn main() -> u8 {
   options = cli.read<Options>("oncall") catch e { return cli.report(e) }
   day_after = options.to.plus_days(1)
     else return cli.report(cli.invalid("oncall", "--to must be before 9999-12-31"))
-  period = Span { from: wall.start_of(options.from), until: wall.start_of(day_after) }
+  period = Span { from: WallTime.start_of(options.from), until: WallTime.start_of(day_after) }
 
   source = io.read(options.file.path()) catch e { return report_error(2, "{e}") }
-  report = oncall.report(team.from_json(source), period) catch e { return report_error(1, "{e}") }
+  report = oncall.report(Team.from_json(source), period) catch e { return report_error(1, "{e}") }
   output = if options.json { json_report.render(report) } else { text_report.render(report) }
   io.write_stdout(output) catch e { return report_error(3, "the output is incomplete: {e}") }
 

@@ -1,6 +1,6 @@
 // The library's entry point. It uses no ports.
 //
-//     report = oncall.report(team.from_json(source), period)
+//     report = oncall.report(Team.from_json(source), period)
 import time
 import tzdata
 import zone { Zone }

@@ -3,7 +3,7 @@ import ./helpers { describe, example, span }
 const easter = span("2027-03-26 00:00", "2027-03-30 00:00")
 
 test "the example's Easter weekend has a timeline, a gap and everyone's pay" {
-  found = report(team.from_json(example), easter)
+  found = report(Team.from_json(example), easter)
   expect found.timeline.map(
     shift => "{found.zone.format("%a %R", shift.from)} {describe(shift.cover)}"
   )
@@ -25,12 +25,12 @@ test "the example's Easter weekend has a timeline, a gap and everyone's pay" {
 }
 
 test "a team that is built in code is checked too" {
-  short_handed = Team { ..team.from_json(example), people: ["Ann", "Bo", "Cy", "Dee"] }
+  short_handed = Team { ..Team.from_json(example), people: ["Ann", "Bo", "Cy", "Dee"] }
   expect report(short_handed, easter) fails team.Problem.unknown_person("Eve", "layers[0]")
 }
 
 test "a period that leaves the calendar in UTC is refused" {
-  in_tokyo = Team { ..team.from_json(example), zone: "Asia/Tokyo" }
+  in_tokyo = Team { ..Team.from_json(example), zone: "Asia/Tokyo" }
   in_denver = Team { ..in_tokyo, zone: "America/Denver" }
   first_day = span("0000-01-01 00:00", "0000-01-02 00:00")
   last_day = span("9999-12-31 00:00", "9999-12-31 23:59")
@@ -41,7 +41,7 @@ test "a period that leaves the calendar in UTC is refused" {
 }
 
 test "a day that the clocks skip has no timeline and no pay" {
-  in_samoa = Team { ..team.from_json(example), zone: "Pacific/Apia" }
+  in_samoa = Team { ..Team.from_json(example), zone: "Pacific/Apia" }
   found = report(in_samoa, span("2011-12-30 00:00", "2011-12-31 00:00"))
   expect found.timeline.is_empty() and found.statements.all(statement => statement.pay == 0)
 }

@@ -35,7 +35,7 @@ Problem is Shown {
 }
 
 // Refuses unknown fields, since a misspelled "absences" would put absent people on call.
-pub fn from_json(source: [u8]) -> Team { json.decode_strict<Team>(source) }
+pub fn Team.from_json(source: [u8]) -> Team { json.decode_strict<Team>(source) }
 
 pub fn Team.time_zone(self) -> Zone { tzdata.load(@zone) else fail Problem.unknown_zone(@zone) }
 

@@ -2,7 +2,7 @@ import ./helpers { example, example_with, span }
 
 fn complaint(part: Str, replacement: Str) -> Text {
   {
-    team = from_json(example_with(part, replacement))
+    team = Team.from_json(example_with(part, replacement))
     team.validate()
     _ = team.time_zone()
   } catch e {
@@ -13,10 +13,10 @@ fn complaint(part: Str, replacement: Str) -> Text {
 }
 
 test "a team reads back as it was written" {
-  team = from_json(example)
+  team = Team.from_json(example)
   team.validate()
   expect team.schedule.layers.size == 2 and team.pay.second.holiday == 1.25
-  expect from_json(json.encode(team)) == team
+  expect Team.from_json(json.encode(team)) == team
 }
 
 test "a name has to be one of the people, wherever it's used" {

@@ -19,7 +19,7 @@ pub data WallTime { minute: Minute }
 pub data Span { from: WallTime, until: WallTime }
   where from.minute < until.minute, "must end after it starts"
 
-pub fn start_of(date: time.Date) -> WallTime {
+pub fn WallTime.start_of(date: time.Date) -> WallTime {
   WallTime { minute: date.day_number() * minutes_per_day }
 }
 
@@ -34,7 +34,7 @@ pub WallTime is Shown, FromText {
 
   fn read(text: Str) -> WallTime? {
     (date, time_of_day) = text.cut(' ')
-    midnight = start_of(try time.Date.parse(date))
+    midnight = WallTime.start_of(try time.Date.parse(date))
     WallTime { minute: midnight.minute + try parse_time_of_day(try time_of_day) }
   }
 }
@@ -63,7 +63,7 @@ pub fn Span.split_at_midnight(self) -> List<Span> {
 
   var parts = List<Span>(), from = @from
   while from.minute < @until.minute {
-    next_midnight = start_of(from.date()).minute + minutes_per_day
+    next_midnight = WallTime.start_of(from.date()).minute + minutes_per_day
     until = WallTime { minute: min(next_midnight, @until.minute) }
     parts.push(Span { from, until })
     from = until
