@@ -1,9 +1,6 @@
 // Writes a report as JSON, for a pager or a payroll system. Moments are in UTC.
 import json { Json }
-import ./layers { Name }
-import ./oncall { Report, Uncovered }
-import ./pay { HolidayShare, Money }
-import ./standby { TimeSpent }
+import oncall { HolidayShare, Money, Name, Report, TimeSpent, Uncovered }
 
 data Document { timeline: List<ShiftRow>, uncovered: List<Uncovered>, people: List<PersonRow> }
 data ShiftRow { from: Moment, until: Moment, first: Name?, second: Name? }

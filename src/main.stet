@@ -4,13 +4,11 @@ must only panic explicitly
 
 import cli
 import io
+import oncall { Span, Team, WallTime }
 import system
 import time
 import ./json_report
-import ./oncall
-import ./team { Team }
 import ./text_report
-import ./wall { Span, WallTime }
 
 // Prints who is on call, the uncovered stretches, and each person's pay and share of holidays.
 data Options {

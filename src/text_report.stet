@@ -1,8 +1,6 @@
 // Lays a report out as tables, for people to read.
+import oncall { Gap, Report, Statement }
 import unicode
-import ./cover { Gap }
-import ./oncall { Report }
-import ./pay { Statement }
 
 pub fn render(report: Report) -> Text {
   [
