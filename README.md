@@ -6,8 +6,8 @@ holidays. A small command drives it.
 
 ## The command
 
-    stet build
-    tmp/main examples/team.json --from 2027-03-22 --to 2027-03-31
+    stet build src/oncall/main.stet -o tmp/oncall
+    tmp/oncall examples/team.json --from 2027-03-22 --to 2027-03-31
 
 That prints [examples/report.txt](examples/report.txt). Both days are included. Add `--json` for
 output that a program can read, with times in UTC. It exits with 0 even if there are gaps, 1 if the
@@ -40,12 +40,11 @@ If one of them is absent:
 
 ## The library
 `oncall.report` takes a `Team`, which can be read from JSON or built in code, and any span of time.
-It touches no file and no clock. From a module in src/:
+It touches no file and no clock. Add it to a Stet project with `stet add DIR ops/oncall`, where DIR
+is this folder. [oncall.stet](oncall.stet) lists the types that it exports.
 
 ```stet
-import ./oncall
-import ./team { Team }
-import ./wall { Span }
+import ops/oncall { Span, Team }
 
 pub fn pay_slips(source: [u8], period: Span) -> List<Text> {
   report = oncall.report(Team.from_json(source), period)
@@ -58,7 +57,7 @@ the square of the number of swaps and absences.
 
 ## What's proved
 These hold of the report that `oncall.report` returns, in real time, for any team, period and zone.
-The claims are on that function, in src/rules.stet, and on `Crew` in src/cover.stet.
+The claims are on that function, in proved.stet, and on `Crew` in src/cover.stet.
 
 - Every moment of the period has exactly one first responder or is in exactly one uncovered stretch,
   and never both. The uncovered list has just the timeline's gaps, in order, each with the right
@@ -82,7 +81,7 @@ or a later one. So an absence that ends during a repeated hour is over for all o
 
 The proofs start from a `Team` and stop at a `Report`. They take the built-in zone rules, and the
 claims of Stet's own libraries, as given. They cover calls that return, and don't show that every
-call does, though no index, overflow or range check inside src/ can fail.
+call does, though no index, overflow or range check in this project can fail.
 
 ## What's only tested
 - Which stand-in a policy picks when it has several, and which place each of the two then has.

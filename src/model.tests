@@ -6,7 +6,7 @@ import tzdata
 import ./cover { Policy }
 import ./helpers { at, describe }
 import ./layers { Layer, Name, TurnLength }
-import ./oncall
+import ../oncall
 import ./pay { Rates, Statement, Terms }
 import ./schedule { Absence, Schedule }
 import ./standby { Standby, TimeSpent }

@@ -18,7 +18,7 @@ pub spec fn fill(shifts: [Shift], start: Moment, end: Moment) -> Bool {
 }
 
 // Says that at each of its moments, the shift has the cover of a stretch that's then in force.
-pub spec fn Shift.comes_from(self, stretches: [Stretch], in_zone: Zone) -> Bool {
+internal spec fn Shift.comes_from(self, stretches: [Stretch], in_zone: Zone) -> Bool {
   every moment: Moment {
     if @has(moment) {
       any stretch in stretches {

@@ -35,9 +35,11 @@ Problem is Shown {
 }
 
 // Refuses unknown fields, since a misspelled "absences" would put absent people on call.
-pub fn Team.from_json(source: [u8]) -> Team { json.decode_strict<Team>(source) }
+pub fn Team.from_json(source: [u8]) -> Team fails json.Error { json.decode_strict<Team>(source) }
 
-pub fn Team.time_zone(self) -> Zone { tzdata.load(@zone) else fail Problem.unknown_zone(@zone) }
+pub fn Team.time_zone(self) -> Zone fails Problem {
+  tzdata.load(@zone) else fail Problem.unknown_zone(@zone)
+}
 
 pub spec fn Team.is_valid(self) -> Bool {
   are_different_people(@people)
@@ -68,7 +70,7 @@ spec fn have_no_clash(swaps: [Swap]) -> Bool {
 }
 
 // Fails with the first mistake that would give a wrong timeline without anyone noticing.
-pub fn Team.validate(self) {
+pub fn Team.validate(self) fails Problem {
   claim succeeds == @is_valid()
 
   check_people(@people)

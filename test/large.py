@@ -5,6 +5,7 @@ import json
 import os
 import random
 import subprocess
+import tempfile
 from datetime import datetime, timedelta
 from decimal import Decimal
 
@@ -43,11 +44,12 @@ team = {
         "second": {"weekday": 0, "weekend": 0, "holiday": 0},
     },
 }
-with open("team.json", "w") as file:
+with tempfile.NamedTemporaryFile("w") as file:
     json.dump(team, file)
+    file.flush()
+    command = [os.environ["PROGRAM"], file.name, "--from", "2027-01-01", "--to", "2036-12-31", "--json"]
+    printed = subprocess.run(command, check=True, stdout=subprocess.PIPE, timeout=60).stdout
 
-command = [os.environ["PROGRAM"], "team.json", "--from", "2027-01-01", "--to", "2036-12-31", "--json"]
-printed = subprocess.run(command, check=True, stdout=subprocess.PIPE, timeout=60).stdout
 report = json.loads(printed, parse_float=Decimal)
 shifts = report["timeline"]
 starts = [moment(shift["from"]) for shift in shifts]

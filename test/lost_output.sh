@@ -5,6 +5,9 @@ if [ ! -w /dev/full ]; then
   exit 0
 fi
 
+scratch=$(mktemp -d) && cd "$scratch" || exit 1
+trap 'rm -rf "$scratch"' EXIT
+
 cat > team.json <<'JSON'
 {
   "zone": "UTC",

@@ -1,15 +1,15 @@
 // Rules about whole reports, which follow from the claims on `oncall.report`. None of this runs.
 import zone { Zone }
-import ./clock { is_during, minute_at, moment_of }
-import ./cover { Role, is_planned }
-import ./layers { Name }
+import ./src/clock { is_during, minute_at, moment_of }
+import ./src/cover { Role, is_planned }
+import ./src/layers { Name }
 import ./oncall { Report, report }
-import ./paid_time { length_of_shifts }
-import ./pay { Statement }
-import ./schedule { Schedule }
-import ./shifts
-import ./team { Team, names_only }
-import ./wall { Minute, Span }
+import ./src/paid_time { length_of_shifts }
+import ./src/pay { Statement }
+import ./src/schedule { Schedule }
+import ./src/shifts
+import ./src/team { Team, names_only }
+import ./src/wall { Minute, Span }
 
 // Taking a swap away changes nobody's place at any moment outside that swap. The two reports may
 // even be for different periods.

@@ -1,11 +1,11 @@
 // These tests run the real main on a simulated machine.
 import json
 import server/scenarios { CommandResult, run_command }
-import ./helpers { example, example_with }
+import ../helpers { example, example_with }
 
 with scenarios
 
-const example_report: [u8] = embed "../examples/report.txt"
+const example_report: [u8] = embed "../../examples/report.txt"
 
 // Its report has odd minutes, both kinds of gap, and a holiday whose first hour comes twice.
 // The two reports were worked out by hand.

@@ -1,19 +1,71 @@
-// The library's entry point. It uses no ports.
+// The library's entry point, and all that other programs can import. It uses no ports.
 //
-//     report = oncall.report(Team.from_json(source), period)
+//     report = oncall.report(oncall.Team.from_json(source), period)
+
+pub module
+
+must only panic explicitly
+
 import time
 import tzdata
 import zone { Zone }
-import ./clock { is_during, minute_at, moment_of }
-import ./cover { Gap }
-import ./paid_time { time_in_shifts }
-import ./pay { Statement }
-import ./schedule { Schedule }
-import ./shifts { Shift }
-import ./standby { Duty, time_in_stretches }
-import ./team { Team }
-import ./timeline
-import ./wall { Span }
+import ./src/clock { is_during, minute_at, moment_of }
+import ./src/cover
+import ./src/layers
+import ./src/paid_time { time_in_shifts }
+import ./src/pay
+import ./src/schedule
+import ./src/shifts
+import ./src/standby { Duty, time_in_stretches }
+import ./src/swaps
+import ./src/team
+import ./src/timeline
+import ./src/wall
+import ./src/week
+
+// What a caller supplies.
+pub type Team = team.Team
+pub type Name = layers.Name
+pub type Names = layers.Names
+pub type Schedule = schedule.Schedule
+pub type Layer = layers.Layer
+pub type TurnLength = layers.TurnLength
+pub type Hours = layers.Hours
+pub type Window = week.Window
+pub type WeekTime = week.WeekTime
+pub type MinuteOfWeek = week.MinuteOfWeek
+pub type Weekday = week.Weekday
+pub type Swap = swaps.Swap
+pub type Absence = schedule.Absence
+pub type Policy = cover.Policy
+pub type Terms = pay.Terms
+pub type Rates = pay.Rates
+pub type HourlyRate = pay.HourlyRate
+pub type FineMoney = pay.FineMoney
+pub type Span = wall.Span
+pub type WallTime = wall.WallTime
+pub type Minute = wall.Minute
+
+// What's in a report.
+pub type Shift = shifts.Shift
+pub type Cover = cover.Cover
+pub type Crew = cover.Crew
+pub type Gap = cover.Gap
+pub type Statement = pay.Statement
+pub type Standby = standby.Standby
+pub type TimeSpent = standby.TimeSpent
+pub type Money = pay.Money
+pub type HolidayShare = pay.HolidayShare
+pub type Percent = pay.Percent
+
+// What the claims on `report` also speak of.
+pub type Role = cover.Role
+pub type DayKind = standby.DayKind
+pub type Calendar = standby.Calendar
+
+// Why a team may be refused.
+pub type Problem = team.Problem
+pub type PayTooLarge = pay.PayTooLarge
 
 pub data Uncovered { from: Moment, until: Moment, reason: Gap }
 
@@ -50,7 +102,7 @@ pub spec fn lists_the_gaps(gaps: [Uncovered], all_shifts: [Shift]) -> Bool {
   }
 }
 
-pub fn report(team: Team, period: Span) -> Report {
+pub fn report(team: Team, period: Span) -> Report fails Problem | OutsideCalendar | PayTooLarge {
   claim if succeeds {
     shifts.fill(
       result.timeline,

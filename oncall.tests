@@ -1,4 +1,4 @@
-import ./helpers { describe, example, span }
+import ./src/helpers { describe, example, span }
 
 const easter = span("2027-03-26 00:00", "2027-03-30 00:00")
 
