@@ -45,3 +45,9 @@ test "a day that the clocks skip has no timeline and no pay" {
   found = report(in_samoa, span("2011-12-30 00:00", "2011-12-31 00:00"))
   expect found.timeline.is_empty() and found.statements.all(statement => statement.pay == 0)
 }
+
+// Text that's copied from a calendar or a chat often brings such a mark with it.
+test "an invisible mark doesn't make a second Ann, to be her own backup" {
+  pasted = Team.from_json(example.replace(`"Cy"`, `"Ann\u200e"`))
+  expect report(pasted, easter) fails Problem.listed_twice("Ann\u{200e}")
+}
