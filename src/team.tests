@@ -1,3 +1,4 @@
+import random
 import ./helpers { example, example_with, span }
 
 fn complaint(part: Str, replacement: Str) -> Text {
@@ -30,6 +31,47 @@ test "a name has to be one of the people, wherever it's used" {
 
 test "nobody is listed twice, however they're spelled" {
   expect complaint(`"Cy", "Dee"`, `"Cy", "cy", "Dee"`) == `"people": cy is listed twice`
+}
+
+// A soft hyphen, joiners, direction marks, a variation selector, a byte-order mark and a tag.
+const unseen =
+  "\u{ad}\u{34f}\u{61c}\u{200b}\u{200d}\u{200e}\u{202c}\u{2069}\u{fe0f}\u{feff}\u{e0041}"
+
+const spaces = " \t\u{a0}\u{2009}\u{202f}\u{3000}"
+
+fn add_some(edit text: Text, choices: Str, at_least: Int, edit rng: random.Rng) {
+  chars = choices.char_list()
+  for _ in 0..at_least + rng.below(2) { text.push_char(chars[rng.below(chars.size)]) }
+}
+
+// Returns text that a person would read as the same name.
+fn disguised(name: Str, edit rng: random.Rng) -> Text {
+  forms: List<Text> = [name, " {name} ", unicode.upper(name), unicode.nfd(name)]
+  var text = ""
+  add_some(edit text, unseen, 0, edit rng)
+  for char in forms[rng.below(forms.size)].chars {
+    if char == ' ' { add_some(edit text, spaces, 1, edit rng) } else { text.push_char(char) }
+    add_some(edit text, unseen, 0, edit rng)
+  }
+
+  text
+}
+
+test "two names are one person just when they read the same" (seed: Int) {
+  names = ["Jo Ann", "Joann", "Zoë", "Zoe", "علی رضا", "李 明"]
+  (one, other) = (each(names), each(names))
+  var rng = random.new(seed)
+  people: List<Name> = [disguised(one, edit rng), disguised(other, edit rng)]
+  if one == other {
+    expect check_people(people) fails :listed_twice(_)
+  } else {
+    check_people(people)
+  }
+}
+
+test "a name that shows nothing is refused" (seed: Int) {
+  var rng = random.new(seed)
+  expect Name.of(disguised("", edit rng)) is none
 }
 
 test "the zone has to exist" {
