@@ -45,7 +45,8 @@ SPEC.md is a short brief, so these were decided without the owner.
 - A share of holidays is out of all the period's holiday time, including any that was uncovered. It's
   rounded to 0.1%, so shares may not add up to 100%. A period without holidays has no shares.
 - Everyone in `people` gets a statement, even if it's for nothing.
-- Unknown fields and unknown names are refused. So are two people whose names differ only in case or
-  in the spaces around them.
+- Unknown fields and unknown names are refused. So are two people whose names differ only in case, in
+  the kind or number of spaces around their words, or in invisible characters, and a name that shows
+  nothing.
 - The period has to lie within the years 0 to 9999, in the team's zone and in UTC.
 - Time zone rules are built into the program, so a country's change of rules needs a new build.

@@ -85,6 +85,7 @@ call does, though no index, overflow or range check in this project can fail.
 
 ## What's only tested
 - Which stand-in a policy picks when it has several, and which place each of the two then has.
+- Which spellings of a name count as the same person.
 - Holiday shares.
 - That neighboring shifts with the same people are joined.
 - Reading the team's file, the command line, printing the report, and the exit codes.

@@ -1,10 +1,21 @@
 // One rotation, taken by itself. Whose turn it is follows from the time alone, so nothing that
 // happens during one turn can shift the next.
+import unicode
 import ./wall { Minute, WallTime }
 import ./week { Window }
 
-pub type Name = Text where not it.is_blank(), "can't be blank"
+pub type Name = Text where not visible_part(it).is_blank(), "can't be blank"
 pub type Names = List<Name> where it.size > 0, "must name someone"
+
+// Leaves out the characters that take no room, such as the direction marks in pasted text.
+pub fn visible_part(text: Str) -> Text {
+  var visible = ""
+  for char in text.chars {
+    if not unicode.is_default_ignorable(char) { visible.push_char(char) }
+  }
+
+  visible
+}
 
 // No turn can be longer than the calendar, which has 10,000 years.
 pub type Hours = Int where 1 <= it <= 10_000 * 366 * 24

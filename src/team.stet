@@ -49,9 +49,7 @@ pub spec fn Team.is_valid(self) -> Bool {
 
 spec fn are_different_people(people: [Name]) -> Bool {
   every later, person in people {
-    every earlier in 0..later {
-      unicode.name_key(people[earlier]) != unicode.name_key(person)
-    }
+    every earlier in 0..later { person_key(people[earlier]) != person_key(person) }
   }
 }
 
@@ -78,6 +76,11 @@ pub fn Team.validate(self) fails Problem {
   check_swaps(@schedule.swaps)
 }
 
+// Names have the same key if they differ only in case, in spacing or in what can't be seen.
+fn person_key(name: Str) -> Text {
+  unicode.name_key(unicode.words(layers.visible_part(name)).join(" "))
+}
+
 // "Ann" and "ann" are taken for one person, who could otherwise be their own backup.
 fn check_people(people: [Name]) {
   claim succeeds == are_different_people(people)
@@ -86,10 +89,10 @@ fn check_people(people: [Name]) {
   for done, person in people {
     invariant are_different_people(people[..done])
     invariant every key: Text {
-      keys.has(key) == any earlier in 0..done { unicode.name_key(people[earlier]) == key }
+      keys.has(key) == any earlier in 0..done { person_key(people[earlier]) == key }
     }
 
-    if not keys.add(unicode.name_key(person)) { fail Problem.listed_twice(person) }
+    if not keys.add(person_key(person)) { fail Problem.listed_twice(person) }
   }
 }
 
