@@ -80,8 +80,8 @@ In all of these, a wall-clock time means the first moment at which the zone's cl
 or a later one. So an absence that ends during a repeated hour is over for all of the second pass.
 
 The proofs start from a `Team` and stop at a `Report`. They take the built-in zone rules, and the
-claims of Stet's own libraries, as given. They cover calls that return, and don't show that every
-call does, though no index, overflow or range check in this project can fail.
+claims of Stet's own libraries, as given. Every call comes to an end, and no index, overflow or range
+check in this project can fail. The one explicit panic, below, isn't ruled out.
 
 ## What's only tested
 - Which stand-in a policy picks when it has several, and which place each of the two then has.

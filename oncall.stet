@@ -103,6 +103,7 @@ pub spec fn lists_the_gaps(gaps: [Uncovered], all_shifts: [Shift]) -> Bool {
 }
 
 pub fn report(team: Team, period: Span) -> Report fails Problem | OutsideCalendar | PayTooLarge {
+  claim terminates
   claim if succeeds {
     shifts.fill(
       result.timeline,
