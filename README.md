@@ -62,6 +62,7 @@ The claims are on that function, in proved.stet, and on `Crew` in src/cover.stet
 - Every moment of the period has exactly one first responder or is in exactly one uncovered stretch,
   and never both. The uncovered list has just the timeline's gaps, in order, each with the right
   reason.
+- A new shift starts only when the first, the second or the reason for a gap changes.
 - Nobody is their own backup.
 - Nobody is on call at any moment of their absence.
 - Taking a swap away changes nobody's place at any moment outside that swap.
@@ -87,7 +88,6 @@ check in this project can fail. The one explicit panic, below, isn't ruled out.
 - Which stand-in a policy picks when it has several, and which place each of the two then has.
 - Which spellings of a name count as the same person.
 - Holiday shares.
-- That neighboring shifts with the same people are joined.
 - Reading the team's file, the command line, printing the report, and the exit codes.
 
 Besides examples, whole reports on generated teams are compared with a slow model, to the minute. It

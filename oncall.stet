@@ -112,6 +112,7 @@ pub fn report(team: Team, period: Span) -> Report fails Problem | OutsideCalenda
     )
   }
 
+  claim if succeeds { shifts.are_joined(result.timeline) }
   claim if succeeds { lists_the_gaps(result.uncovered, result.timeline) }
 
   // Each moment of the period has one first responder or is in one gap, and never both.

@@ -43,6 +43,11 @@ pub spec fn run_end_to_end(shifts: [Shift], start: Moment, end: Moment) -> Bool 
     and every i in 1..shifts.size { shifts[i - 1].until == shifts[i].from }
 }
 
+// Says that no shift has the same cover as the one before it.
+pub spec fn are_joined(shifts: [Shift]) -> Bool {
+  every i in 1..shifts.size { shifts[i - 1].cover != shifts[i].cover }
+}
+
 // Leaves out the stretches that the clocks skip, and joins neighbors that have the same cover.
 pub fn in_real_time(stretches: [Stretch], period: Span, in_zone: Zone) -> List<Shift> {
   proved require timeline.run_end_to_end(stretches, period.from.minute, period.until.minute)
@@ -50,6 +55,7 @@ pub fn in_real_time(stretches: [Stretch], period: Span, in_zone: Zone) -> List<S
   claim fill(result, moment_of(period.from, in_zone), moment_of(period.until, in_zone))
   claim run_end_to_end(result, moment_of(period.from, in_zone), moment_of(period.until, in_zone))
   claim every shift in result { shift.comes_from(stretches, in_zone) }
+  claim are_joined(result)
 
   start = moment_of(period.from, in_zone)
   var shifts = List<Shift>(), from = start
