@@ -13,6 +13,19 @@ SPEC.md is a short brief, so these were decided without the owner.
   call, given separately for first and second.
 - **Is standby paid by the clock or by the time that passes?** By the time that passes, so the night
   when the clocks go back pays an hour more.
+- **When does an absence end, if its time comes twice?** At the first showing. So someone absent
+  until 01:30 on the night when London's clocks go back can be on call at the second 01:10. Taking
+  the second showing would keep them off call for an hour more. Writing 02:00 avoids the doubt.
+- **Under `layer_below`, should the backup stay second when the first is absent?** They move up if
+  they're next in the layer below, or if nobody below can stand in. Keeping them second would disturb
+  one person fewer, and give the first's pay to the stand-in.
+- **May two people swap again inside their own swap?** No, since that's taken for one swap written
+  down twice. It also refuses swapping back for an afternoon, for which the swap has to be split, and
+  a chain such as Ann with Bo, Bo with Cy, Ann with Bo. It could refuse only exact repeats.
+- **Can a rotation have a vacant place?** No. A name such as `TBD`, `-` or `UNCOVERED` is a person
+  like any other, so its turns are paid and aren't listed as uncovered.
+- **What does `"only": []` mean?** All week, as if it were left out. So deleting a top layer's last
+  window makes it hide every layer below. It could mean never, or be refused.
 
 ## Rules that always hold
 1. Every minute has exactly one first responder, or is reported as uncovered.
@@ -32,12 +45,9 @@ SPEC.md is a short brief, so these were decided without the owner.
 - A swap applies in every layer, and may bring in someone who is in none. It can't put anyone on
   call where no layer applies.
 - An absence beats a swap: someone who is swapped in while absent is skipped by the policy.
-- Overlapping swaps are made in the order that they're listed. If two are between the same two
-  people, the team is refused, since the second would undo the first.
+- Overlapping swaps are made in the order that they're listed.
 - A minute can have a first and no second, and isn't uncovered. It never has a second alone.
 - Each gap says whether no layer applied, or everyone who could be called was absent.
-- Under `layer_below`, a backup who is also next in the layer below moves up when the first is absent,
-  and a new backup is called.
 - Days run from midnight to midnight for pay. A holiday on a weekend is paid as a holiday only.
 - If the clocks go back across midnight after it has struck, the repeated time is paid as the new day.
 - Rates have up to four decimal places. Each person's total is rounded once to two, with a half
@@ -45,8 +55,9 @@ SPEC.md is a short brief, so these were decided without the owner.
 - A share of holidays is out of all the period's holiday time, including any that was uncovered. It's
   rounded to 0.1%, so shares may not add up to 100%. A period without holidays has no shares.
 - Everyone in `people` gets a statement, even if it's for nothing.
-- Unknown fields and unknown names are refused. So are two people whose names differ only in case, in
-  the kind or number of spaces around their words, or in invisible characters, and a name that shows
-  nothing.
-- The period has to lie within the years 0 to 9999, in the team's zone and in UTC.
+- Unknown fields, unknown names and names that show nothing are refused. So are two people whose
+  names differ only in case, in the kind or number of spaces around their words, or in invisible
+  characters. Letters that look alike but are from different alphabets count as different.
+- The period has to lie within the years 0 to 9999, in the team's zone and in UTC. The last day that
+  the command takes is 9999-12-30.
 - Time zone rules are built into the program, so a country's change of rules needs a new build.

@@ -35,7 +35,7 @@ If one of them is absent:
 | Policy | Who stands in |
 |-|-|
 | `next_in_rotation` | Everyone behind them moves up. If that layer runs out, the layers below are called. |
-| `layer_below` | The layers below fill just the empty place. If they can't, the rest of the top layer does. |
+| `layer_below` | The next person in the layers below fills the empty place, or else the next in the top layer. If that's the backup, they move up, and their place is filled the same way. |
 | `backup_only` | The backup steps up, and nobody else is called in. |
 
 ## The library
@@ -53,7 +53,7 @@ pub fn pay_slips(source: [u8], period: Span) -> List<Text> {
 ```
 
 Ten years with 60 people, 1,770 swaps and 6,000 absences take about a second. The time grows with
-the square of the number of swaps and absences.
+the square of the number of swaps and absences, so four times as many take over ten seconds.
 
 ## What's proved
 These hold of the report that `oncall.report` returns, in real time, for any team, period and zone.
@@ -73,9 +73,9 @@ The claims are on that function, in proved.stet, and on `Crew` in src/cover.stet
 - Each of `people` has one statement, and nobody else is ever on call. A statement's time is just
   that person's time in the timeline, for each role and kind of day. Their pay is that time at the
   team's rates, rounded to the nearest cent.
-- A team is refused if it has an unknown name or zone, a person twice, or two swaps that would undo
-  each other. Any other is accepted, if the period is within the calendar and no rate is over ten
-  million an hour.
+- A team is refused if it has an unknown name or zone, a person twice, or overlapping swaps between
+  the same two people. Any other is accepted, if the period is within the calendar and no rate is
+  over ten million an hour.
 
 In all of these, a wall-clock time means the first moment at which the zone's clocks show that time
 or a later one. So an absence that ends during a repeated hour is over for all of the second pass.
