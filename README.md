@@ -93,7 +93,8 @@ check in this project can fail. The one explicit panic, below, isn't ruled out.
 Besides examples, whole reports on generated teams are compared with a slow model, to the minute. It
 runs across eleven clock changes in ten zones, including those at midnight and one that skips a day,
 with any weekend days and with several swaps between the same two people. A script checks the
-built program's JSON over ten busy years.
+built program's JSON over ten busy years. Another, slow/another_project.sh, uses the library from a
+new project, and is run by hand.
 
 ## What's checked as it runs
 A caller's code panics if it builds a value that breaks its type's rule, such as a `Span` that ends

@@ -1,5 +1,6 @@
 #!/bin/sh
 # Another project has to be able to add the library, and use it with no grants.
+# Run this from the top of the project. With an empty cache, `stet add` takes over a minute.
 set -eu
 
 library=$PWD
