@@ -1,31 +1,7 @@
 # Notes
 
 ## Open questions
-SPEC.md is a short brief, so these were decided without the owner.
-
-- **Who is second on call?** The next different person in the top rotation, who is usually the one
-  whose turn comes next. If that rotation has only one person, the layer below supplies the backup.
-- **What does a swap exchange?** Two people trade places, both ways, for a stretch of time. So
-  someone who swaps with their backup becomes the backup. Being unreachable takes an absence too.
-- **Which policies skip an absent person?** Three: the next in the rotation, the layer below, or
-  only the backup. The manager has to choose, since each calls in different people.
-- **What is a share of holidays?** The part of the period's holiday time that a person spent on
-  call, given separately for first and second.
-- **Is standby paid by the clock or by the time that passes?** By the time that passes, so the night
-  when the clocks go back pays an hour more.
-- **When does an absence end, if its time comes twice?** At the first showing. So someone absent
-  until 01:30 on the night when London's clocks go back can be on call at the second 01:10. Taking
-  the second showing would keep them off call for an hour more. Writing 02:00 avoids the doubt.
-- **Under `layer_below`, should the backup stay second when the first is absent?** They move up if
-  they're next in the layer below, or if nobody below can stand in. Keeping them second would disturb
-  one person fewer, and give the first's pay to the stand-in.
-- **May two people swap again inside their own swap?** No, since that's taken for one swap written
-  down twice. It also refuses swapping back for an afternoon, for which the swap has to be split, and
-  a chain such as Ann with Bo, Bo with Cy, Ann with Bo. It could refuse only exact repeats.
-- **Can a rotation have a vacant place?** No. A name such as `TBD`, `-` or `UNCOVERED` is a person
-  like any other, so its turns are paid and aren't listed as uncovered.
-- **What does `"only": []` mean?** All week, as if it were left out. So deleting a top layer's last
-  window makes it hide every layer below. It could mean never, or be refused.
+None.
 
 ## Rules that always hold
 1. Every minute has exactly one first responder, or is reported as uncovered.
@@ -34,25 +10,35 @@ SPEC.md is a short brief, so these were decided without the owner.
 4. A swap changes nothing outside its own stretch, so it never shifts the turns that come after it.
 5. A minute is never left uncovered while someone whom the policy may call is there to take it.
 6. Each person is paid for just the time that they were on call, to the nearest cent.
+7. No layer applies all week because its list of windows was empty.
 
 ## Other rules
+- An empty list of windows is refused in any layer, even one that's hidden or has ended. So is
+  `"only": null`, which is how some programs write an empty list. `"ends": null` means no end.
+- The second is the next different person in the top rotation. If that rotation has only one person,
+  the layer below supplies the backup.
 - Turns follow the wall clock, so a 09:00 handover stays at 09:00 when the clocks change.
 - A time that the clocks skip means the moment of the jump. One that they repeat means its first
   showing, so nothing can start or end in the second pass through that hour.
 - A layer's turns keep passing while it's hidden by another, or outside its windows.
 - Someone who is listed twice in a layer gets two turns.
 - A missed turn isn't made up later.
+- A swap works both ways, so someone who swaps with their backup becomes the backup. Being
+  unreachable takes an absence too.
 - A swap applies in every layer, and may bring in someone who is in none. It can't put anyone on
   call where no layer applies.
 - An absence beats a swap: someone who is swapped in while absent is skipped by the policy.
-- Overlapping swaps are made in the order that they're listed.
+- Overlapping swaps are made in the order that they're listed. Two between the same people are
+  refused even in a chain, such as Ann with Bo, Bo with Cy, Ann with Bo.
 - A minute can have a first and no second, and isn't uncovered. It never has a second alone.
 - Each gap says whether no layer applied, or everyone who could be called was absent.
+- Standby is paid by the time that passes, so the night when the clocks go back pays an hour more.
 - Days run from midnight to midnight for pay. A holiday on a weekend is paid as a holiday only.
 - If the clocks go back across midnight after it has struck, the repeated time is paid as the new day.
 - Rates have up to four decimal places. Each person's total is rounded once to two, with a half
   rounding up.
-- A share of holidays is out of all the period's holiday time, including any that was uncovered. It's
+- A share of holidays is the part of the period's holiday time that a person spent on call, given
+  separately for first and second. It's out of all that time, including any that was uncovered. It's
   rounded to 0.1%, so shares may not add up to 100%. A period without holidays has no shares.
 - Everyone in `people` gets a statement, even if it's for nothing.
 - Unknown fields, unknown names and names that show nothing are refused. So are two people whose
