@@ -29,6 +29,9 @@ team's wall clock. A stretch includes its `from` and stops just before its `unti
 | `pay.holidays` | Optional dates. |
 | `pay.weekend_days` | Optional, and `["Sat", "Sun"]` if it's left out. |
 
+Leave `only` out for a layer that applies all week. `"only": []` could mean never or always, so it's
+refused, in old files too. To stop using a layer, delete it or give it an `ends`.
+
 The top layer that applies decides: whoever's turn it is goes first, and the next person is second.
 If one of them is absent:
 
@@ -98,5 +101,5 @@ new project, and is run by hand.
 
 ## What's checked as it runs
 A caller's code panics if it builds a value that breaks its type's rule, such as a `Span` that ends
-before it starts. In a file, such a value is refused. The program's one explicit panic is for a
-holiday share that can't be worked out, which would take a bug.
+before it starts, or an empty list of `Windows`. In a file, such a value is refused. The program's
+one explicit panic is for a holiday share that can't be worked out, which would take a bug.

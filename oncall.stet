@@ -31,6 +31,7 @@ pub type Schedule = schedule.Schedule
 pub type Layer = layers.Layer
 pub type TurnLength = layers.TurnLength
 pub type Hours = layers.Hours
+pub type Windows = layers.Windows
 pub type Window = week.Window
 pub type WeekTime = week.WeekTime
 pub type MinuteOfWeek = week.MinuteOfWeek

@@ -1,6 +1,12 @@
-import ./src/helpers { describe, example, span }
+import json
+import ./src/helpers { describe, example, example_with, span, weekend_window }
 
 const easter = span("2027-03-26 00:00", "2027-03-30 00:00")
+const late_march = span("2027-03-22 00:00", "2027-04-01 00:00")
+
+fn pay_slips(found: Report) -> List<Text> {
+  found.statements.map(statement => "{statement.person} {statement.pay}")
+}
 
 test "the example's Easter weekend has a timeline, a gap and everyone's pay" {
   found = report(Team.from_json(example), easter)
@@ -20,8 +26,35 @@ test "the example's Easter weekend has a timeline, a gap and everyone's pay" {
 
   // Dee is first for 41 weekend hours, since the clocks go forward, and second for 15 holiday
   // hours.
-  expect found.statements.map(statement => "{statement.person} {statement.pay}")
-    == ["Ann 97.50", "Bo 18.75", "Cy 90.00", "Dee 141.75", "Eve 75.00"]
+  expect pay_slips(found) == ["Ann 97.50", "Bo 18.75", "Cy 90.00", "Dee 141.75", "Eve 75.00"]
+}
+
+test "a top layer whose windows are left out applies all week" {
+  all_week = Team.from_json(example_with(",\n        \"only\": [{weekend_window}]", ""))
+  expect pay_slips(report(all_week, late_march))
+    == ["Ann 0.00", "Bo 0.00", "Cy 0.00", "Dee 466.50", "Eve 316.50"]
+}
+
+test "the lists of swaps, absences, holidays and weekend days may be empty" {
+  var bare = Team.from_json(example)
+  bare.schedule = Schedule { ..bare.schedule, swaps: [], absences: [] }
+  bare.pay = Terms { ..bare.pay, holidays: [], weekend_days: [] }
+  written = json.encode(bare)
+  expect written.count(":[]") == 4
+
+  found = report(Team.from_json(written), late_march)
+  expect found.uncovered.is_empty()
+  expect pay_slips(found) == ["Ann 178.50", "Bo 31.50", "Cy 210.00", "Dee 49.00", "Eve 128.50"]
+}
+
+test "a team that is written out and read back gets the same report" {
+  original = Team.from_json(example)
+  read_back = Team.from_json(json.encode(original))
+  expect read_back == original
+
+  (before, after) = (report(original, late_march), report(read_back, late_march))
+  expect after.timeline == before.timeline and after.uncovered == before.uncovered
+  expect after.statements == before.statements
 }
 
 test "a team that is built in code is checked too" {

@@ -43,6 +43,9 @@ pub fn london() -> Zone { tzdata.load("Europe/London") else panic("London has a 
 
 pub const example: [u8] = embed "../examples/team.json"
 
+// The only window of the example's top layer.
+pub const weekend_window = `{"from": "Fri 18:00", "until": "Mon 09:00"}`
+
 // Returns the example team's file with one part of it changed.
 pub fn example_with(part: Str, replacement: Str) -> List<u8> {
   if not example.contains(part) { panic("the example has that part") }

@@ -1,5 +1,6 @@
 // One rotation, taken by itself. Whose turn it is follows from the time alone, so nothing that
 // happens during one turn can shift the next.
+import json { Json }
 import unicode
 import ./wall { Minute, WallTime }
 import ./week { Window }
@@ -39,20 +40,56 @@ pub TurnLength is Shown, FromText {
   }
 }
 
+// An empty list could mean either "never" or "always".
+pub type Windows = List<Window> where it.size > 0, "must have a window, or be left out for all week"
+
 pub data Layer {
   people: Names,     // In the order of their turns. Someone who is listed twice gets two.
   starts: WallTime,  // The first handover.
   turn: TurnLength,
-  only: List<Window> = [],  // With no windows, the layer applies all week.
+  only: Windows? = none,  // Without this, the layer applies all week.
   ends: WallTime? = none,
 }
   where (if ends is some(end) { starts.minute < end.minute } else { true }),
     "must end after it starts"
 
+// A layer as it's written in JSON, where `ends` may be null but `only` may not. Some programs write
+// an empty list as null, which would otherwise be read as all week.
+pub data WrittenLayer {
+  people: Names,
+  starts: WallTime,
+  turn: TurnLength,
+  only: Windows? = none,
+  ends: WallTime?? = none,  // A null is some(none).
+}
+
+pub WrittenLayer is Json { null_is_none = false }
+
+pub Layer is StandIn {
+  rejection = "must end after it starts"
+
+  fn stand_in(self) -> WrittenLayer {
+    ends: WallTime?? = if @ends is some(end) { some(some(end)) } else { none }
+    WrittenLayer { people: @people, starts: @starts, turn: @turn, only: @only, ends }
+  }
+
+  fn from_stand_in(take written: WrittenLayer) -> Layer? {
+    WrittenLayer { people, starts, turn, only, ends } = take written
+    if ends is some(some(end)) and end.minute <= starts.minute { return none }
+    Layer { people, starts, turn, only, ends: ends else none }
+  }
+}
+
 pub spec fn Layer.is_in_force(self, minute: Int) -> Bool {
-  @starts.minute <= minute
+  is_open = if @only is some(windows) {
+    any window in windows { window.is_open(minute) }
+  } else {
+    true
+  }
+
+  is_open
+    and @starts.minute <= minute
     and (if @ends is some(end) { minute < end.minute } else { true })
-    and (@only.size == 0 or any window in @only { window.is_open(minute) })
 }
 
 // Each handover moves everyone up one place, and sends the head of the line to the back.
@@ -86,7 +123,9 @@ pub fn Layer.next_change(self, now: Minute) -> Int {
 
   var next = @starts.minute + (@turns_before(now) + 1) * @turn_minutes()
   if @ends is some(end) { next = min(next, end.minute) }
-  for window in @only { next = min(next, window.next_change(now)) }
+  if @only is some(windows) {
+    for window in windows { next = min(next, window.next_change(now)) }
+  }
 
   prove every later: Minute {
     if now <= later < next { @turns_before(later) == @turns_before(now) }
@@ -102,7 +141,7 @@ pub fn Layer.next_change(self, now: Minute) -> Int {
 fn Layer.applies_at(self, minute: Minute) -> Bool {
   claim result == @is_in_force(minute)
 
-  is_open = @only.is_empty() or @only.any(window => window.has(minute))
+  is_open = if @only is some(windows) { windows.any(window => window.has(minute)) } else { true }
   is_open and @starts.minute <= minute and not @has_ended(minute)
 }
 

@@ -20,6 +20,8 @@ test "a weekend layer has a new person each weekend, and nobody in between" {
   expect layer.line_at(at("2027-03-13 12:00")) == ["Eve", "Dee"]
 }
 
+test "a list of windows can't be built empty" { expect Windows.of(List<Window>()) is none }
+
 test "a turn is a whole number of hours, days or weeks" {
   expect TurnLength.read("12h")?.hours == 12
   expect TurnLength.read("3d")?.hours == 72

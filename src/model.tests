@@ -65,12 +65,12 @@ fn Draw.four_days(self) -> Span {
 fn Draw.person(edit self) -> Name { people[@rng.below(people.size)] }
 
 fn Draw.layer(edit self) -> Layer {
-  var names = [@person()] + List<Name>(), only = List<Window>()
+  var names = [@person()] + List<Name>(), windows = List<Window>()
   for _ in 0..@rng.below(4) { names.push(@person()) }
   for _ in 0..@rng.below(3) {
     from = @rng.below(7 * 48)
     until = (from + 1 + @rng.below(7 * 48 - 1)) % (7 * 48)
-    only.push(Window {
+    windows.push(Window {
       from: WeekTime { minute: 30 * from + @past_half_hour() },
       until: WeekTime { minute: 30 * until + @past_half_hour() },
     })
@@ -81,7 +81,7 @@ fn Draw.layer(edit self) -> Layer {
     people: names,
     starts: WallTime { minute: life.from.minute - day * @rng.below(3) },
     turn: TurnLength { hours: 1 + @rng.below(30) },
-    only,
+    only: if windows.is_empty() { none } else { windows },
     ends: if @rng.below(4) == 0 { life.until } else { none },
   }
 }
@@ -156,7 +156,7 @@ fn queues(schedule: Schedule, now: Int) -> List<List<Name>> {
   var found = List<List<Name>>()
   for layer in schedule.layers {
     if now < layer.starts.minute or (layer.ends is some(end) and now >= end.minute) { continue }
-    if layer.only.size > 0 and not layer.only.any(window => is_open(window, now)) { continue }
+    if layer.only is some(windows) and not windows.any(window => is_open(window, now)) { continue }
 
     var queue: List<Name> = copy layer.people
     var handover = layer.starts.minute + 60 * layer.turn.hours

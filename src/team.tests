@@ -1,5 +1,5 @@
 import random
-import ./helpers { example, example_with, span }
+import ./helpers { example, example_with, span, weekend_window }
 
 fn complaint(part: Str, replacement: Str) -> Text {
   {
@@ -17,6 +17,12 @@ test "a team reads back as it was written" {
   team = Team.from_json(example)
   team.validate()
   expect team.schedule.layers.size == 2 and team.pay.second.holiday == 1.25
+  expect Team.from_json(json.encode(team)) == team
+}
+
+test "a team with any layers reads back as it was written" (drawn: List<layers.Layer>) {
+  var team = Team.from_json(example)
+  team.schedule.layers = drawn
   expect Team.from_json(json.encode(team)) == team
 }
 
@@ -107,6 +113,27 @@ test "a value that makes no sense is refused, with its place" {
   expect complaint(`"Cy", "Dee"`, `"Cy", " ", "Dee"`) == `"people[3]": can't be blank`
 }
 
+test "an empty list of windows is refused, even in a layer that's hidden or has ended" {
+  why = "must have a window, or be left out for all week"
+  ended = `{"people": ["Ann"], "starts": "2026-01-05 09:00", "turn": "1w", `
+    + `"ends": "2026-02-02 09:00", "only": []}`
+  expect complaint(weekend_window, "") == `"schedule.layers[0].only": ` + why
+  expect complaint(`"1w"}`, `"1w", "only": []}`) == `"schedule.layers[1].only": ` + why
+  expect complaint(`"1w"}`, `"1w"}, ` + ended) == `"schedule.layers[2].only": ` + why
+}
+
+test "a layer's end may be null, but its windows may not" {
+  expect Team.from_json(example_with(`"1w"}`, `"1w", "ends": null}`)) == Team.from_json(example)
+  expect complaint(`"1w"}`, `"1w", "only": null}`) == `"schedule.layers[1].only": is null`
+}
+
+test "a layer can end a minute after it starts, but not as it starts" {
+  expect complaint(`"1w"}`, `"1w", "ends": "2027-01-04 09:01"}`) == "accepted"
+  expect complaint(`"1w"}`, `"1w", "ends": "2027-01-04 09:00"}`)
+    == `"schedule.layers[1]": must end after it starts`
+}
+
 test "a misspelled field is refused" {
   expect complaint(`"absences"`, `"absenses"`).contains("absenses isn't allowed here")
+  expect complaint(`"only"`, `"onyl"`).contains("onyl isn't allowed here")
 }

@@ -1,7 +1,7 @@
 // These tests run the real main on a simulated machine.
 import json
 import server/scenarios { CommandResult, run_command }
-import ../helpers { example, example_with }
+import ../helpers { example, example_with, weekend_window }
 
 with scenarios
 
@@ -18,7 +18,12 @@ fn with_files(scene: fn()) {
   scenarios.run(
     main,
     autostart: false,
-    files: [("team.json", example), ("typo.json", typo), ("havana.json", havana)],
+    files: [
+      ("team.json", example),
+      ("typo.json", typo),
+      ("havana.json", havana),
+      ("no_windows.json", example_with(weekend_window, "")),
+    ],
     scene,
   )
 }
@@ -69,6 +74,17 @@ test "a mistake in the team's file exits with 1" {
       exit_code: 1,
       stderr: "oncall: \"schedule.absences[1]\": Di isn't one of the people\n",
     }
+  })
+}
+
+test "an empty list of windows exits with 1, and prints no report" {
+  flags = each("", " --json")
+  with_files(() => {
+    expect run_command("no_windows.json --from 2027-03-22 --to 2027-03-31{flags}")
+      == CommandResult {
+        exit_code: 1,
+        stderr: "oncall: \"schedule.layers[0].only\": must have a window, or be left out for all week\n",
+      }
   })
 }
 
