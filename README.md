@@ -41,6 +41,15 @@ If one of them is absent:
 | `layer_below` | The next person in the layers below fills the empty place, or else the next in the top layer. If that's the backup, they move up, and their place is filled the same way. |
 | `backup_only` | The backup steps up, and nobody else is called in. |
 
+Three things take a little care:
+
+- **An absence that ends in a repeated hour** ends at the first showing of its time. If you mean the
+  later one, write the first time after the repeat. When London's clocks go back, that's `02:00`.
+- **Overlapping swaps between the same two people** are refused. To swap back for a while, split the
+  swap in two: one that stops when they swap back, and one that starts when they trade again.
+- **There are no vacant places.** A placeholder such as `TBD` is paid and counts as cover, unless you
+  give it an absence for as long as the place is vacant.
+
 ## The library
 `oncall.report` takes a `Team`, which can be read from JSON or built in code, and any span of time.
 It touches no file and no clock. Add it to a Stet project with `stet add DIR ops/oncall`, where DIR

@@ -1,5 +1,5 @@
 import json
-import ./src/helpers { describe, example, example_with, span, weekend_window }
+import ./src/helpers { describe, example, example_with, span, wall_time, weekend_window, weekly }
 
 const easter = span("2027-03-26 00:00", "2027-03-30 00:00")
 const late_march = span("2027-03-22 00:00", "2027-04-01 00:00")
@@ -83,4 +83,59 @@ test "a day that the clocks skip has no timeline and no pay" {
 test "an invisible mark doesn't make a second Ann, to be her own backup" {
   pasted = Team.from_json(example.replace(`"Cy"`, `"Ann\u200e"`))
   expect report(pasted, easter) fails Problem.listed_twice("Ann\u{200e}")
+}
+
+fn shift_starts(found: Report) -> List<Text> {
+  found.timeline.map(shift => "{found.zone.format("%a %R %Z", shift.from)} {describe(shift.cover)}")
+}
+
+test "a placeholder is paid and counts as cover, unless it's absent" {
+  daily = Layer {
+    people: ["Ann", "TBD"],
+    starts: wall_time("2027-01-04 00:00"),
+    turn: TurnLength { hours: 24 },
+  }
+
+  var vacant = Team {
+    ..Team.from_json(example),
+    people: ["Ann", "TBD"],
+    schedule: Schedule { layers: [daily], when_absent: :backup_only },
+  }
+
+  two_days = span("2027-01-04 00:00", "2027-01-06 00:00")
+  counted = report(vacant, two_days)
+  expect shift_starts(counted) == ["Mon 00:00 GMT Ann/TBD", "Tue 00:00 GMT TBD/Ann"]
+  expect pay_slips(counted) == ["Ann 60.00", "TBD 60.00"]
+
+  vacant.schedule.absences.push(Absence {
+    person: "TBD",
+    during: span("2027-01-01 00:00", "2028-01-01 00:00"),
+  })
+
+  skipped = report(vacant, two_days)
+  expect shift_starts(skipped) == ["Mon 00:00 GMT Ann"]
+  expect pay_slips(skipped) == ["Ann 96.00", "TBD 0.00"]
+}
+
+test "an absence ends at a repeated time's first showing, or can be written to outlast the repeat" {
+  (until, back) = each(("01:30", "Sun 01:30 BST Ann"), ("02:00", "Sun 02:00 GMT Ann"))
+  away = Absence { person: "Ann", during: span("2027-10-31 00:00", "2027-10-31 {until}") }
+  alone = Team {
+    ..Team.from_json(example),
+    schedule: Schedule { layers: [weekly(["Ann"])], absences: [away], when_absent: :backup_only },
+  }
+
+  expect shift_starts(report(alone, span("2027-10-31 00:00", "2027-11-01 00:00")))
+    == ["Sun 00:00 BST all_absent", back]
+}
+
+test "two people swap back for a while by splitting their swap" {
+  var split = Team.from_json(example)
+  split.schedule.swaps = [
+    Swap { between: ("Cy", "Bo"), during: span("2027-03-23 00:00", "2027-03-23 12:00") },
+    Swap { between: ("Cy", "Bo"), during: span("2027-03-23 18:00", "2027-03-24 00:00") },
+  ]
+
+  expect shift_starts(report(split, span("2027-03-23 00:00", "2027-03-24 00:00")))
+    == ["Tue 00:00 GMT Bo/Ann", "Tue 12:00 GMT Cy/Ann", "Tue 18:00 GMT Bo/Ann"]
 }
