@@ -78,6 +78,7 @@ The claims are on that function, in proved.stet, and on `Crew` in src/cover.stet
 - Nobody is their own backup.
 - Nobody is on call at any moment of their absence.
 - Taking a swap away changes nobody's place at any moment outside that swap.
+- A layer that has a list of windows applies only while one of them is open.
 - Whoever's turn it is in the top layer that applies, after any swaps, is first unless they're
   absent. The next different person is on call too unless they're absent.
 - Under each policy, there's no gap, and no first without a second, while someone else whom the
@@ -100,7 +101,9 @@ check in this project can fail. The one explicit panic, below, isn't ruled out.
 - Which stand-in a policy picks when it has several, and which place each of the two then has.
 - Which spellings of a name count as the same person.
 - Holiday shares.
-- Reading the team's file, the command line, printing the report, and the exit codes.
+- Reading the team's file, which includes refusing an empty list of windows.
+- That a team which is written out as JSON reads back the same.
+- The command line, printing the report, and the exit codes.
 
 Besides examples, whole reports on generated teams are compared with a slow model, to the minute. It
 runs across eleven clock changes in ten zones, including those at midnight and one that skips a day,

@@ -1,8 +1,9 @@
-// Rules about whole reports, which follow from the claims on `oncall.report`. None of this runs.
+// Rules about whole reports, which follow from the claims on `oncall.report`, and two about single
+// layers. None of this runs.
 import zone { Zone }
 import ./src/clock { is_during, minute_at, moment_of }
 import ./src/cover { Role, is_planned }
-import ./src/layers { Name }
+import ./src/layers { Layer, Name }
 import ./oncall { Report, report }
 import ./src/paid_time { length_of_shifts }
 import ./src/pay { Statement }
@@ -174,4 +175,17 @@ proof fn one_statement_each(statements: [Statement], person: Name) {
   if statements.size > 0 {
     one_statement_each(statements[..statements.size - 1], person)
   }
+}
+
+// A layer that has a list of windows has a window in it, and puts nobody in line outside them.
+pub proof fn a_layer_keeps_to_its_windows(layer: Layer, minute: Minute) {
+  claim if layer.only is some(windows) {
+    windows.size > 0
+      and (layer.line_at(minute).is_empty() or any window in windows { window.is_open(minute) })
+  }
+}
+
+// Nothing is lost between a layer and the record that JSON holds for it.
+pub proof fn a_layer_survives_its_stand_in(layer: Layer) {
+  claim Layer.from_stand_in(layer.stand_in()) == layer
 }
