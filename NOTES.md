@@ -11,6 +11,9 @@ None.
 5. A minute is never left uncovered while someone whom the policy may call is there to take it.
 6. Each person is paid for just the time that they were on call, to the nearest cent.
 7. No layer applies all week because its list of windows was empty.
+8. Nobody is on call while they're relieved.
+9. A relief changes nothing outside its own stretch.
+10. Adding the relief for any listed candidate is accepted, and gives just the figures that were shown.
 
 ## Other rules
 - An empty list of windows is refused in any layer, even one that's hidden or has ended. So is
@@ -30,6 +33,20 @@ None.
 - An absence beats a swap: someone who is swapped in while absent is skipped by the policy.
 - Overlapping swaps are made in the order that they're listed. Two between the same people are
   refused even in a chain, such as Ann with Bo, Bo with Cy, Ann with Bo.
+- Swaps are made first, then reliefs, and then the policy skips the absent.
+- A reliever takes every place that the relieved person has in every layer, and keeps their own. If
+  the reliever is relieved too, the places pass along the chain, in whatever order it's listed.
+- If the reliever is absent, the policy treats those places as any absent person's. It never calls
+  the relieved person, and a gap that's left says that everyone who could be called is absent.
+- A relief is refused if it has an unknown name, is by the same person, overlaps another of that
+  person's, or is part of a loop at any minute, even outside the period.
+- A candidate is anyone else who is neither absent nor relieved at any minute of the stretch.
+  Candidates are sorted by uncovered time, time with no second, longest run as first and total time
+  as first, all over the whole period, and then by the order of `people`.
+- Reliefs and candidates are checked by the wall clock, so an overlap, a loop or an absence counts
+  even if it's only in an hour that the clocks skip. A candidate's figures are time that passes.
+- A search is refused if the report would be, or if any candidate's relief would make someone's pay
+  too large to work out.
 - A minute can have a first and no second, and isn't uncovered. It never has a second alone.
 - Each gap says whether no layer applied, or everyone who could be called was absent.
 - Standby is paid by the time that passes, so the night when the clocks go back pays an hour more.
