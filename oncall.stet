@@ -14,6 +14,7 @@ import ./src/cover
 import ./src/layers
 import ./src/paid_time { time_in_shifts }
 import ./src/pay
+import ./src/reliefs
 import ./src/schedule
 import ./src/shifts
 import ./src/standby { Duty, time_in_stretches }
@@ -37,6 +38,7 @@ pub type WeekTime = week.WeekTime
 pub type MinuteOfWeek = week.MinuteOfWeek
 pub type Weekday = week.Weekday
 pub type Swap = swaps.Swap
+pub type Relief = reliefs.Relief
 pub type Absence = schedule.Absence
 pub type Policy = cover.Policy
 pub type Terms = pay.Terms

@@ -1,5 +1,8 @@
 import json
-import ./src/helpers { describe, example, example_with, span, wall_time, weekend_window, weekly }
+import ./src/helpers {
+  describe, example, example_relieving, example_with, relief, span, wall_time, weekend_window,
+  weekly,
+}
 
 const easter = span("2027-03-26 00:00", "2027-03-30 00:00")
 const late_march = span("2027-03-22 00:00", "2027-04-01 00:00")
@@ -35,12 +38,12 @@ test "a top layer whose windows are left out applies all week" {
     == ["Ann 0.00", "Bo 0.00", "Cy 0.00", "Dee 466.50", "Eve 316.50"]
 }
 
-test "the lists of swaps, absences, holidays and weekend days may be empty" {
+test "the lists of swaps, reliefs, absences, holidays and weekend days may be empty" {
   var bare = Team.from_json(example)
-  bare.schedule = Schedule { ..bare.schedule, swaps: [], absences: [] }
+  bare.schedule = Schedule { ..bare.schedule, swaps: [], reliefs: [], absences: [] }
   bare.pay = Terms { ..bare.pay, holidays: [], weekend_days: [] }
   written = json.encode(bare)
-  expect written.count(":[]") == 4
+  expect written.count(":[]") == 5
 
   found = report(Team.from_json(written), late_march)
   expect found.uncovered.is_empty()
@@ -138,4 +141,67 @@ test "two people swap back for a while by splitting their swap" {
 
   expect shift_starts(report(split, span("2027-03-23 00:00", "2027-03-24 00:00")))
     == ["Tue 00:00 GMT Bo/Ann", "Tue 12:00 GMT Cy/Ann", "Tue 18:00 GMT Bo/Ann"]
+}
+
+// Lists the shifts that aren't in the example's own report.
+fn new_shifts(found: Report) -> List<Text> {
+  usual = report(Team.from_json(example), late_march)
+  found.timeline.filter(shift => not usual.timeline.has(shift)).map(shift => {
+    (from, until) =
+      (found.zone.format("%d %R", shift.from), found.zone.format("%d %R", shift.until))
+    "{from} to {until} {describe(shift.cover)}"
+  })
+}
+
+test "Ann takes Cy's Thursday night" {
+  relieved = example_relieving([relief("Cy", "Ann", "03-25 18:00", "03-26 09:00")])
+  expect Team.from_json(json.encode(relieved)) == relieved
+
+  found = report(relieved, late_march)
+  expect new_shifts(found)
+    == ["24 09:00 to 25 18:00 Cy/Ann", "25 18:00 to 26 09:00 Ann/Bo", "26 09:00 to 26 18:00 Cy/Ann"]
+  expect pay_slips(found) == ["Ann 279.75", "Bo 87.00", "Cy 177.00", "Dee 159.75", "Eve 79.50"]
+}
+
+test "a relief comes after a swap, and chooses an absent person's stand-in" {
+  found = report(
+    example_relieving([
+      relief("Bo", "Eve", "03-23 18:00", "03-24 09:00"),
+      relief("Dee", "Bo", "03-28 12:00", "03-28 18:00"),
+    ]),
+    late_march,
+  )
+  expect new_shifts(found) == ["23 18:00 to 24 09:00 Eve/Ann", "28 12:00 to 28 18:00 Bo"]
+  expect found.uncovered.is_empty()
+  expect pay_slips(found) == ["Ann 237.00", "Bo 60.75", "Cy 234.00", "Dee 159.75", "Eve 109.50"]
+}
+
+test "an absent reliever is skipped, and the relieved person still isn't called" {
+  saturday = relief("Dee", "Eve", "03-27 00:00", "03-27 12:00")
+  var relieved = example_relieving([saturday])
+  covered = report(relieved, late_march)
+  expect new_shifts(covered) == ["27 00:00 to 27 12:00 Cy", "27 12:00 to 28 12:00 Dee"]
+  expect pay_slips(covered) == ["Ann 237.00", "Bo 72.75", "Cy 270.00", "Dee 123.75", "Eve 79.50"]
+
+  relieved.schedule.absences.push(Absence { person: "Cy", during: saturday.during })
+  left = report(relieved, late_march)
+  expect new_shifts(left) == ["27 00:00 to 27 12:00 all_absent", "27 12:00 to 28 12:00 Dee"]
+  expect pay_slips(left) == ["Ann 237.00", "Bo 72.75", "Cy 234.00", "Dee 123.75", "Eve 79.50"]
+}
+
+const chain: List<Relief> = [
+  relief("Dee", "Eve", "03-25 12:00", "03-25 18:00"),
+  relief("Cy", "Dee", "03-25 00:00", "03-26 00:00"),
+]
+
+test "places pass along a chain of reliefs, in either order of the list" {
+  found = report(example_relieving(each(chain, chain.reversed())), late_march)
+  expect new_shifts(found) == [
+    "24 09:00 to 25 00:00 Cy/Ann",
+    "25 00:00 to 25 12:00 Dee/Ann",
+    "25 12:00 to 25 18:00 Eve/Ann",
+    "25 18:00 to 26 00:00 Dee/Ann",
+    "26 00:00 to 26 18:00 Cy/Ann",
+  ]
+  expect pay_slips(found) == ["Ann 237.00", "Bo 72.75", "Cy 186.00", "Dee 195.75", "Eve 91.50"]
 }

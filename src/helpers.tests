@@ -2,7 +2,9 @@
 import tzdata
 import zone { Zone }
 import ./cover { Cover }
-import ./layers { Layer, Names, TurnLength }
+import ./layers { Layer, Name, Names, TurnLength }
+import ./reliefs { Relief }
+import ./team { Team }
 import ./wall { Minute, Span, WallTime }
 import ./week { WeekTime, Window }
 
@@ -12,6 +14,11 @@ pub fn at(text: Str) -> Minute { wall_time(text).minute }
 
 pub fn span(from: Str, until: Str) -> Span {
   Span { from: wall_time(from), until: wall_time(until) }
+}
+
+// The times are in 2027, and are written as "03-25 18:00".
+pub fn relief(take person: Name, take by: Name, from: Str, until: Str) -> Relief {
+  Relief { person, by, during: span("2027-{from}", "2027-{until}") }
 }
 
 pub fn window(from: Str, until: Str) -> Window {
@@ -50,4 +57,10 @@ pub const weekend_window = `{"from": "Fri 18:00", "until": "Mon 09:00"}`
 pub fn example_with(part: Str, replacement: Str) -> List<u8> {
   if not example.contains(part) { panic("the example has that part") }
   example.replace(part, replacement)
+}
+
+pub fn example_relieving(take reliefs: List<Relief>) -> Team {
+  var team = Team.from_json(example)
+  team.schedule.reliefs = reliefs
+  team
 }

@@ -1,6 +1,7 @@
 // The layers and the one-off changes to them, and who that puts on call in any one minute.
 import ./cover { Cover, Policy, is_planned }
 import ./layers { Layer, Name }
+import ./reliefs { Relief, end_of_chain, last_reliever }
 import ./swaps { Swap, holder_after, replacement }
 import ./wall { Minute, Span }
 
@@ -9,18 +10,22 @@ pub data Absence { person: Name, during: Span }
 pub data Schedule {
   layers: List<Layer>,     // From the top down.
   swaps: List<Swap> = [],  // Those that overlap are made in this order.
+  reliefs: List<Relief> = [],
   absences: List<Absence> = [],
   when_absent: Policy,
 }
 
-// Everyone in the layers that apply, from the top down and in turn, once the swaps have been made.
+// Everyone in the layers that apply, from the top down and in turn, once the swaps and then the
+// reliefs have been made.
 pub spec fn Schedule.order_at(self, minute: Minute) -> [Name] {
-  @layers.flat_map(layer => @swapped_line(layer, minute))
+  @layers.flat_map(layer => @changed_line(layer, minute))
 }
 
-spec fn Schedule.swapped_line(self, layer: Layer, minute: Minute) -> [Name] {
-  in_force = @swaps.filter(swap => swap.during.has(minute))
-  layer.line_due(minute).map(person => holder_after(person, in_force))
+spec fn Schedule.changed_line(self, layer: Layer, minute: Minute) -> [Name] {
+  swaps_in_force = @swaps.filter(swap => swap.during.has(minute))
+  reliefs_in_force = @reliefs.filter(relief => relief.during.has(minute))
+  layer.line_due(minute)
+    .map(person => end_of_chain(holder_after(person, swaps_in_force), reliefs_in_force))
 }
 
 pub spec fn Schedule.is_absent(self, person: Name, minute: Minute) -> Bool {
@@ -51,8 +56,8 @@ pub fn Schedule.cover_at(self, minute: Minute) -> Cover {
 
   claim if order.first() is some(head) and not @is_absent(head, minute) { result.first() == head }
 
-  // Swaps come first, so that someone who is swapped in while absent is skipped like anyone else.
-  lines = swapped(@lines_at(minute), @swaps_at(minute))
+  // Absences come last, so that someone who is brought in while absent is skipped like anyone else.
+  lines = changed(@lines_at(minute), @swaps_at(minute), @reliefs_at(minute))
   absent = @absent_at(minute)
   prove lines.flat_map(line => line) == order by { joined_lines(self, lines, minute, lines.size) }
   prove every person in absent { @is_absent(person, minute) }
@@ -89,6 +94,7 @@ pub fn Schedule.next_change(self, now: Minute) -> Int {
   var next = Int.max_value()
   for layer in @layers { next = min(next, layer.next_change(now)) }
   for swap in @swaps { next = min(next, swap.during.next_change(now)) }
+  for relief in @reliefs { next = min(next, relief.during.next_change(now)) }
   for absence in @absences { next = min(next, absence.during.next_change(now)) }
 
   prove every layer in @layers { next <= layer.next_change(now) }
@@ -128,20 +134,24 @@ fn Schedule.swaps_at(self, minute: Minute) -> List<Swap> {
   @swaps.filter(swap => swap.during.has(minute))
 }
 
+fn Schedule.reliefs_at(self, minute: Minute) -> List<Relief> {
+  @reliefs.filter(relief => relief.during.has(minute))
+}
+
 fn Schedule.absent_at(self, minute: Minute) -> List<Name> {
   @absences.filter(absence => absence.during.has(minute)).map(absence => absence.person)
 }
 
-fn swapped(lines: [List<Name>], swaps: [Swap]) -> List<List<Name>> {
-  lines.map(line => line.map(person => replacement(person, swaps)))
+fn changed(lines: [List<Name>], swaps: [Swap], reliefs: [Relief]) -> List<List<Name>> {
+  lines.map(line => line.map(person => last_reliever(replacement(person, swaps), reliefs)))
 }
 
 proof fn joined_lines(schedule: Schedule, lines: [List<Name>], minute: Minute, count: Int) {
   require 0 <= count <= lines.size, lines.size == schedule.layers.size
-  require every i, line in lines { line == schedule.swapped_line(schedule.layers[i], minute) }
+  require every i, line in lines { line == schedule.changed_line(schedule.layers[i], minute) }
 
   claim lines[..count].flat_map(line => line)
-    == schedule.layers[..count].flat_map(layer => schedule.swapped_line(layer, minute))
+    == schedule.layers[..count].flat_map(layer => schedule.changed_line(layer, minute))
 
   if count > 0 { joined_lines(schedule, lines, minute, count - 1) }
 }

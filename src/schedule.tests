@@ -49,3 +49,39 @@ test "a swap puts nobody on call where no layer applies" {
   expect who(Schedule { ..swapping([("Ann", "Cy")]), layers: [] }, "2027-03-02 12:00")
     == "no_rotation"
 }
+
+fn relieving(pairs: [(Name, Name)]) -> Schedule {
+  Schedule {
+    ..usual,
+    reliefs: pairs.map(((person, by)) => Relief { person, by, during: first_week }),
+  }
+}
+
+test "a reliever takes the person's place and keeps their own, and needn't be in any layer" {
+  expect who(relieving([("Ann", "Cy")]), "2027-03-02 12:00") == "Cy/Bo"
+  expect who(relieving([("Ann", "Bo")]), "2027-03-02 12:00") == "Bo/Cy"
+  expect who(relieving([("Cy", "Ann")]), "2027-03-02 12:00") == "Ann/Bo"
+  expect who(relieving([("Bo", "Guest")]), "2027-03-02 12:00") == "Ann/Guest"
+}
+
+test "a relief applies in every layer, and the second may then come from below" {
+  expect who(relieving([("Eve", "Dee"), ("Ann", "Cy")]), "2027-03-06 12:00") == "Dee/Cy"
+}
+
+test "no policy calls someone who is relieved, even to fill a gap" {
+  var schedule = relieving([("Ann", "Bo"), ("Cy", "Bo")])
+  schedule.absences = [Absence { person: "Bo", during: first_week }]
+  schedule.when_absent = each(Policy.all)
+  expect who(schedule, "2027-03-02 12:00") == "all_absent"
+}
+
+test "places pass along a chain, even through someone who is absent" {
+  var schedule = relieving([("Ann", "Dee"), ("Dee", "Eve"), ("Eve", "Guest")])
+  schedule.reliefs.swap(each(0..3), each(0..3))
+  schedule.absences = [Absence { person: "Dee", during: first_week }]
+  expect who(schedule, "2027-03-02 12:00") == "Guest/Bo"
+}
+
+test "the turns after a relief are the usual ones" {
+  expect who(relieving([("Bo", "Ann")]), "2027-03-08 09:00") == "Bo/Cy"
+}

@@ -58,6 +58,7 @@ pub spec fn names_only(schedule: Schedule, people: [Name]) -> Bool {
     every person in layer.people { people.has(person) }
   })
     and (every swap in schedule.swaps { people.has(swap.between.0) and people.has(swap.between.1) })
+    and (every relief in schedule.reliefs { people.has(relief.person) and people.has(relief.by) })
     and every absence in schedule.absences { people.has(absence.person) }
 }
 
@@ -112,6 +113,11 @@ fn check_names(schedule: Schedule, listed: [Name]) {
 
     check_name(swap.between.0, people, "swaps[{index}]")
     check_name(swap.between.1, people, "swaps[{index}]")
+  }
+
+  for index, relief in schedule.reliefs {
+    check_name(relief.person, people, "reliefs[{index}]")
+    check_name(relief.by, people, "reliefs[{index}]")
   }
 
   for index, absence in schedule.absences {

@@ -137,3 +137,16 @@ test "a misspelled field is refused" {
   expect complaint(`"absences"`, `"absenses"`).contains("absenses isn't allowed here")
   expect complaint(`"only"`, `"onyl"`).contains("onyl isn't allowed here")
 }
+
+test "a relief has to name two different people of the team" {
+  (names, why) = each(
+    (`"person": "Ann", "by": "Ann"`, "must be by someone else"),
+    (`"person": "Ann", "by": "Zed"`, "Zed isn't one of the people"),
+    (`"person": "Zed", "by": "Ann"`, "Zed isn't one of the people"),
+  )
+
+  during = `"during": {"from": "2027-03-25 12:00", "until": "2027-03-25 18:00"}`
+  reliefs = `[{"person": "Cy", "by": "Dee", ` + during + "}, \{{names}, {during}}]"
+  expect complaint(`"absences"`, `"reliefs": ` + reliefs + `, "absences"`)
+    == `"schedule.reliefs[1]": ` + why
+}
