@@ -1,7 +1,7 @@
 import json
 import ./src/helpers {
-  describe, example, example_relieving, example_with, relief, span, wall_time, weekend_window,
-  weekly,
+  chain, describe, example, example_relieving, example_with, relief, span, wall_time,
+  weekend_window, weekly,
 }
 
 const easter = span("2027-03-26 00:00", "2027-03-30 00:00")
@@ -189,11 +189,6 @@ test "an absent reliever is skipped, and the relieved person still isn't called"
   expect pay_slips(left) == ["Ann 237.00", "Bo 72.75", "Cy 234.00", "Dee 123.75", "Eve 79.50"]
 }
 
-const chain: List<Relief> = [
-  relief("Dee", "Eve", "03-25 12:00", "03-25 18:00"),
-  relief("Cy", "Dee", "03-25 00:00", "03-26 00:00"),
-]
-
 test "places pass along a chain of reliefs, in either order of the list" {
   found = report(example_relieving(each(chain, chain.reversed())), late_march)
   expect new_shifts(found) == [
@@ -204,4 +199,10 @@ test "places pass along a chain of reliefs, in either order of the list" {
     "26 00:00 to 26 18:00 Cy/Ann",
   ]
   expect pay_slips(found) == ["Ann 237.00", "Bo 72.75", "Cy 186.00", "Dee 195.75", "Eve 91.50"]
+}
+
+test "a relief that would close a loop can start as another in it ends" {
+  closed = example_relieving(chain + [relief("Eve", "Cy", "03-25 18:00", "03-25 20:00")])
+  (found, without) = (report(closed, late_march), report(example_relieving(chain), late_march))
+  expect found.timeline == without.timeline and found.statements == without.statements
 }

@@ -64,3 +64,9 @@ pub fn example_relieving(take reliefs: List<Relief>) -> Team {
   team.schedule.reliefs = reliefs
   team
 }
+
+// On the example's Thursday, Cy's place passes to Dee, and for the afternoon on to Eve.
+pub const chain: List<Relief> = [
+  relief("Dee", "Eve", "03-25 12:00", "03-25 18:00"),
+  relief("Cy", "Dee", "03-25 00:00", "03-26 00:00"),
+]

@@ -1,7 +1,7 @@
 // The layers and the one-off changes to them, and who that puts on call in any one minute.
 import ./cover { Cover, Policy, is_planned }
 import ./layers { Layer, Name }
-import ./reliefs { Relief, end_of_chain, last_reliever }
+import ./reliefs { Relief, end_of_chain, in_force, last_reliever }
 import ./swaps { Swap, holder_after, replacement }
 import ./wall { Minute, Span }
 
@@ -57,7 +57,7 @@ pub fn Schedule.cover_at(self, minute: Minute) -> Cover {
   claim if order.first() is some(head) and not @is_absent(head, minute) { result.first() == head }
 
   // Absences come last, so that someone who is brought in while absent is skipped like anyone else.
-  lines = changed(@lines_at(minute), @swaps_at(minute), @reliefs_at(minute))
+  lines = changed(@lines_at(minute), @swaps_at(minute), in_force(@reliefs, minute))
   absent = @absent_at(minute)
   prove lines.flat_map(line => line) == order by { joined_lines(self, lines, minute, lines.size) }
   prove every person in absent { @is_absent(person, minute) }
@@ -132,10 +132,6 @@ fn Schedule.lines_at(self, minute: Minute) -> List<List<Name>> {
 
 fn Schedule.swaps_at(self, minute: Minute) -> List<Swap> {
   @swaps.filter(swap => swap.during.has(minute))
-}
-
-fn Schedule.reliefs_at(self, minute: Minute) -> List<Relief> {
-  @reliefs.filter(relief => relief.during.has(minute))
 }
 
 fn Schedule.absent_at(self, minute: Minute) -> List<Name> {

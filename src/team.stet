@@ -5,8 +5,10 @@ import unicode
 import zone { Zone }
 import ./layers { Name }
 import ./pay { Terms }
+import ./reliefs { Relief, last_reliever }
 import ./schedule { Schedule }
 import ./swaps { Swap }
+import ./wall { WallTime }
 
 pub data Team {
   zone: Text,  // An IANA name, such as Europe/London.
@@ -22,6 +24,8 @@ pub type Problem =
   | listed_twice(Name)
   | unknown_person(name: Name, place: Text)
   | swaps_cancel_out(earlier: Size, later: Size)
+  | reliefs_overlap(earlier: Size, later: Size)
+  | reliefs_loop(index: Size, at: WallTime)
 
 Problem is Shown {
   fn text(self) -> Text {
@@ -30,6 +34,10 @@ Problem is Shown {
       :listed_twice(name) => "\"people\": {name} is listed twice"
       :unknown_person(name, place) => "\"schedule.{place}\": {name} isn't one of the people"
       :swaps_cancel_out(earlier, later) => "\"schedule.swaps[{later}]\": overlaps swaps[{earlier}] between the same two people, and would undo it"
+      :reliefs_overlap(earlier, later) =>
+        "\"schedule.reliefs[{later}]\": overlaps reliefs[{earlier}] of the same person"
+      :reliefs_loop(index, at) =>
+        "\"schedule.reliefs[{index}]\": is part of a loop of reliefs at {at}"
     }
   }
 }
@@ -45,6 +53,8 @@ pub spec fn Team.is_valid(self) -> Bool {
   are_different_people(@people)
     and names_only(@schedule, @people)
     and have_no_clash(@schedule.swaps)
+    and reliefs.have_no_overlap(@schedule.reliefs)
+    and reliefs.have_no_loop(@schedule.reliefs)
 }
 
 spec fn are_different_people(people: [Name]) -> Bool {
@@ -75,6 +85,8 @@ pub fn Team.validate(self) fails Problem {
   check_people(@people)
   check_names(@schedule, @people)
   check_swaps(@schedule.swaps)
+  check_overlaps(@schedule.reliefs)
+  check_loops(@schedule.reliefs)
 }
 
 // Names have the same key if they differ only in case, in spacing or in what can't be seen.
@@ -136,6 +148,36 @@ fn check_swaps(swaps: [Swap]) {
   for later, swap in swaps {
     if swaps[..later].find_where(other => swap.undoes(other)) is some(earlier) {
       fail Problem.swaps_cancel_out(earlier, later)
+    }
+  }
+}
+
+// With two relievers at once, the order of the list would decide which of them is called.
+fn check_overlaps(listed: [Relief]) {
+  claim succeeds == reliefs.have_no_overlap(listed)
+
+  for later, relief in listed {
+    if reliefs.find_during(relief.person, relief.during, listed[..later]) is some(earlier) {
+      fail Problem.reliefs_overlap(earlier, later)
+    }
+  }
+}
+
+// A loop would hand the places back to someone who is relieved. It can only form as a relief
+// starts.
+fn check_loops(listed: [Relief]) {
+  proved require reliefs.have_no_overlap(listed)
+
+  claim succeeds == reliefs.have_no_loop(listed)
+
+  for relief in listed {
+    start = relief.during.from
+    holder = last_reliever(relief.person, reliefs.in_force(listed, start.minute))
+
+    // This finds one that's in the loop itself, whereas `relief` may only lead into it.
+    if listed.find_where(other => other.person == holder and other.during.has(start.minute))
+        is some(index) {
+      fail Problem.reliefs_loop(index, start)
     }
   }
 }

@@ -1,5 +1,5 @@
 import random
-import ./helpers { example, example_with, span, weekend_window }
+import ./helpers { example, example_with, relief, span, wall_time, weekend_window }
 
 fn complaint(part: Str, replacement: Str) -> Text {
   {
@@ -149,4 +149,32 @@ test "a relief has to name two different people of the team" {
   reliefs = `[{"person": "Cy", "by": "Dee", ` + during + "}, \{{names}, {during}}]"
   expect complaint(`"absences"`, `"reliefs": ` + reliefs + `, "absences"`)
     == `"schedule.reliefs[1]": ` + why
+}
+
+test "someone can be relieved back to back, but not twice at once" {
+  thursday = relief("Cy", "Dee", "03-25 00:00", "03-26 00:00")
+  friday = relief("Cy", "Bo", "03-26 00:00", "03-27 00:00")
+  check_overlaps([friday, thursday, Relief { ..thursday, person: "Ann" }])
+  expect check_overlaps([thursday, thursday]) fails :reliefs_overlap(0, 1)
+  expect check_overlaps([
+    thursday,
+    friday,
+    relief("Cy", "Ann", "03-26 23:59", "03-28 00:00"),
+  ]) fails :reliefs_overlap(1, 2)
+}
+
+test "a loop is blamed on a relief that's in it, and not on one that leads into it" {
+  expect check_loops([
+    relief("Ann", "Bo", "03-25 12:00", "03-26 00:00"),
+    relief("Bo", "Cy", "03-25 00:00", "03-26 00:00"),
+    relief("Cy", "Bo", "03-25 06:00", "03-26 00:00"),
+  ]) fails Problem.reliefs_loop(1, wall_time("2027-03-25 12:00"))
+}
+
+test "reliefs that would go round are accepted if they're never all in force at once" {
+  check_loops([
+    relief("Ann", "Bo", "03-25 00:00", "03-25 12:00"),
+    relief("Bo", "Cy", "03-25 06:00", "03-25 18:00"),
+    relief("Cy", "Ann", "03-25 12:00", "03-26 00:00"),
+  ])
 }

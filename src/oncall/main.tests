@@ -1,7 +1,7 @@
 // These tests run the real main on a simulated machine.
 import json
 import server/scenarios { CommandResult, run_command }
-import ../helpers { example, example_with, weekend_window }
+import ../helpers { chain, example, example_relieving, example_with, relief, weekend_window }
 
 with scenarios
 
@@ -95,5 +95,25 @@ test "a missing file or a wrong command line exits with 2" {
     expect run_command("team.json --from 2027-03-22 --to 2027-03-21")
       == CommandResult { exit_code: 2, stderr: "oncall: --from is after --to (see --help)\n" }
     expect run_command("team.json --from 9999-12-31 --to 9999-12-31").exit_code == 2
+  })
+}
+
+fn with_team(team: Team, scene: fn()) {
+  scenarios.run(main, autostart: false, files: [("team.json", json.encode(team).bytes)], scene)
+}
+
+test "reliefs that overlap or form a loop exit with 1, even outside the period" {
+  period = each("--from 2027-03-22 --to 2027-03-31", "--from 2027-04-05 --to 2027-04-11")
+  (added, why) = each(
+    (
+      relief("Eve", "Cy", "03-25 17:59", "03-25 20:00"),
+      "is part of a loop of reliefs at 2027-03-25 17:59",
+    ),
+    (relief("Cy", "Bo", "03-25 23:00", "03-26 09:00"), "overlaps reliefs[1] of the same person"),
+  )
+
+  with_team(example_relieving(chain + [added]), () => {
+    expect run_command("team.json {period}")
+      == CommandResult { exit_code: 1, stderr: "oncall: \"schedule.reliefs[2]\": {why}\n" }
   })
 }
