@@ -8,6 +8,7 @@ import ./helpers { at, describe }
 import ./layers { Layer, Name, TurnLength }
 import ../oncall
 import ./pay { Rates, Statement, Terms }
+import ./reliefs { Relief }
 import ./schedule { Absence, Schedule }
 import ./standby { Standby, TimeSpent }
 import ./swaps { Swap }
@@ -106,6 +107,14 @@ fn Draw.swap(edit self, earlier_swaps: [Swap]) -> Swap {
   }
 }
 
+// Half relieve the reliever of an earlier one, which makes chains and loops common.
+fn Draw.relief(edit self, earlier_reliefs: [Relief]) -> Relief {
+  var person = @person()
+  if @rng.choice(earlier_reliefs) is some(earlier) and @rng.below(2) == 0 { person = earlier.by }
+  others = people.filter(name => name != person)
+  Relief { person, by: others[@rng.below(others.size)], during: @span() }
+}
+
 fn Draw.schedule(edit self, when_absent: Policy) -> Schedule {
   var schedule = Schedule { layers: [], when_absent }
   for _ in 0..@rng.below(4) { schedule.layers.push(@layer()) }
@@ -114,6 +123,7 @@ fn Draw.schedule(edit self, when_absent: Policy) -> Schedule {
   }
 
   for _ in 0..@rng.below(7) { schedule.swaps.push(@swap(schedule.swaps)) }
+  for _ in 0..@rng.below(7) { schedule.reliefs.push(@relief(schedule.reliefs)) }
 
   schedule
 }
@@ -169,6 +179,11 @@ fn queues(schedule: Schedule, now: Int) -> List<List<Name>> {
     for swap in schedule.swaps.filter(swap => is_during(swap.during, now)) {
       (a, b) = swap.between
       queue = queue.map(name => if name == a { b } else if name == b { a } else { name })
+    }
+
+    reliefs = schedule.reliefs.filter(relief => is_during(relief.during, now))
+    while reliefs.first_where(relief => queue.has(relief.person)) is some(relief) {
+      queue = queue.map(name => if name == relief.person { relief.by } else { name })
     }
 
     found.push(queue)
@@ -301,19 +316,75 @@ fn first_clash(swaps: [Swap]) -> (Size, Size)? {
   none
 }
 
-// Each swap that clashes has to be refused, and is then taken out so that the rest can be compared.
-fn without_clashes(take drawn: Team, period: Span) -> Team {
+fn share_a_minute(a: Span, b: Span) -> Bool {
+  is_during(a, b.from.minute) or is_during(b, a.from.minute)
+}
+
+fn first_overlap(reliefs: [Relief]) -> (Size, Size)? {
+  for later, relief in reliefs {
+    for earlier, other in reliefs[..later] {
+      if relief.person == other.person and share_a_minute(relief.during, other.during) {
+        return (earlier, later)
+      }
+    }
+  }
+
+  none
+}
+
+// Chains are worn away from both ends, which leaves just the loops.
+fn loops_at(reliefs: [Relief], now: Int) -> List<Relief> {
+  var left = reliefs.filter(relief => is_during(relief.during, now))
+  for _ in 0..left.size {
+    left = left.filter(
+      relief => left.any(next => next.person == relief.by)
+        and left.any(last => last.by == relief.person)
+    )
+  }
+
+  left
+}
+
+fn has_loop(reliefs: [Relief], step: Duration) -> Bool {
+  var now = reliefs.map(relief => relief.during.from.minute).min() else return false
+  while reliefs.any(relief => now < relief.during.until.minute) {
+    if not loops_at(reliefs, now).is_empty() { return true }
+    now += step / 1m
+  }
+
+  false
+}
+
+fn blamed_for_loop(team: Team, period: Span) -> (Size, WallTime)? {
+  _ = oncall.report(team, period) catch Problem.reliefs_loop(index, at) { return (index, at) }
+  none
+}
+
+// Each swap or relief that clashes has to be refused, and is then taken out so that the rest can be
+// compared.
+fn without_clashes(take drawn: Team, period: Span, step: Duration) -> Team {
   var team = drawn
   while first_clash(team.schedule.swaps) is some((earlier, later)) {
     expect oncall.report(team, period) fails Problem.swaps_cancel_out(earlier, later)
     _ = team.schedule.swaps.remove(later)
   }
 
+  while first_overlap(team.schedule.reliefs) is some((earlier, later)) {
+    expect oncall.report(team, period) fails Problem.reliefs_overlap(earlier, later)
+    _ = team.schedule.reliefs.remove(later)
+  }
+
+  while has_loop(team.schedule.reliefs, step) {
+    (index, time_of_loop) = blamed_for_loop(team, period) else panic("a loop is refused")
+    expect loops_at(team.schedule.reliefs, time_of_loop.minute).has(team.schedule.reliefs[index])
+    _ = team.schedule.reliefs.remove(index)
+  }
+
   team
 }
 
 fn expect_agreement(drawn: Team, period: Span, step: Duration) {
-  team = without_clashes(drawn, period)
+  team = without_clashes(drawn, period, step)
   report = oncall.report(team, period)
   model = walk(team, period, step)
   expect report.timeline.map(shift => (shift.from, shift.until, describe(shift.cover)))
