@@ -16,6 +16,7 @@ import ./src/paid_time { time_in_shifts }
 import ./src/pay
 import ./src/reliefs
 import ./src/schedule
+import ./src/search
 import ./src/shifts
 import ./src/standby { Duty, time_in_stretches }
 import ./src/swaps
@@ -61,14 +62,18 @@ pub type Money = pay.Money
 pub type HolidayShare = pay.HolidayShare
 pub type Percent = pay.Percent
 
+// What a search for a reliever finds.
+pub type Candidate = search.Candidate
+
 // What the claims on `report` also speak of.
 pub type Role = cover.Role
 pub type DayKind = standby.DayKind
 pub type Calendar = standby.Calendar
 
-// Why a team may be refused.
+// Why a team or a search may be refused.
 pub type Problem = team.Problem
 pub type PayTooLarge = pay.PayTooLarge
+pub type CannotRelieve = search.CannotRelieve
 
 pub data Uncovered { from: Moment, until: Moment, reason: Gap }
 
@@ -200,6 +205,19 @@ pub fn report(team: Team, period: Span) -> Report fails Problem | OutsideCalenda
   }
 
   Report { zone: in_zone, timeline: real_shifts, uncovered: gaps_in(real_shifts), statements }
+}
+
+// Lists who could relieve the person for a stretch of the period, best first.
+pub fn candidates(team: Team, period: Span, person: Str, during: Span) -> List<Candidate>
+    fails Problem | OutsideCalendar | PayTooLarge | CannotRelieve {
+  if not period.contains(during) { fail CannotRelieve.outside_period }
+
+  // A team is refused just as it would be for its report, even if there's no candidate.
+  _ = report(team, period)
+
+  search.possible_reliefs(team, person, during)
+    .map(relief => Candidate.measure(relief.by, report(team.with_relief(relief), period).timeline))
+    .sorted_by(candidate => candidate.rank())
 }
 
 fn gaps_in(all_shifts: [Shift]) -> List<Uncovered> {

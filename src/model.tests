@@ -10,6 +10,7 @@ import ../oncall
 import ./pay { Rates, Statement, Terms }
 import ./reliefs { Relief }
 import ./schedule { Absence, Schedule }
+import ./search { Candidate, CannotRelieve }
 import ./standby { Standby, TimeSpent }
 import ./swaps { Swap }
 import ./team { Problem, Team }
@@ -414,6 +415,68 @@ test "a report agrees with the model, to the minute and over any period" (
   var draw = Draw { rng: random.new(seed), midnight: at(change.midnight), grain: 1 }
   team = draw.team(change.zone, policy)
   expect_agreement(team, draw.span(), 1m)
+}
+
+fn model_candidate(person: Name, timeline: [ModelShift]) -> Candidate {
+  var found = Candidate { person }
+  for index, shift in timeline {
+    length = shift.until - shift.from
+    if shift.who == "no_rotation" or shift.who == "all_absent" { found.uncovered += length }
+    if people.any(name => name == shift.who) { found.no_second += length }
+    if not shift.who.starts_with(person) { continue }
+
+    found.time_first += length
+    end = timeline[index..].first_where(later => not later.who.starts_with(person))?.from
+      else timeline[timeline.size - 1].until
+    found.longest_run = max(found.longest_run, end - shift.from)
+  }
+
+  found
+}
+
+fn place_in_list(found: Candidate) -> List<Int> {
+  figures = [found.uncovered, found.no_second, found.longest_run, found.time_first]
+  figures.map(figure => figure.seconds())
+    + [people.find(found.person) else panic("it's one of the people")]
+}
+
+test "a search agrees with the model, and each candidate's relief is accepted" (
+  seed: Int,
+  policy: Policy,
+) {
+  change = each(Change.all.filter(change => change is not :back_a_date | :quarter_hour))
+  var draw = Draw { rng: random.new(seed), midnight: at(change.midnight), grain: 30 }
+  (person, during, other) = (draw.person(), draw.span(), draw.span())
+  period = Span {
+    from: WallTime { minute: min(during.from.minute, other.from.minute) },
+    until: WallTime { minute: max(during.until.minute, other.until.minute) },
+  }
+
+  team = without_clashes(draw.team(change.zone, policy), period, 30m)
+  relieved = team.schedule.reliefs
+    .filter(relief => share_a_minute(relief.during, during))
+    .map(relief => relief.person)
+  absent = team.schedule.absences
+    .filter(absence => share_a_minute(absence.during, during))
+    .map(absence => absence.person)
+  if relieved.has(person) {
+    expect oncall.candidates(team, period, person, during) fails CannotRelieve.already_relieved(
+      _, _,
+    )
+    return
+  }
+
+  var expected = List<Candidate>()
+  for by in people.filter(
+    name => name != person and not relieved.has(name) and not absent.has(name)
+  ) {
+    var changed = copy team
+    changed.schedule.reliefs.push(Relief { person, by, during })
+    _ = oncall.report(changed, period)
+    expected.push(model_candidate(by, walk(changed, period, 30m).timeline))
+  }
+
+  expect oncall.candidates(team, period, person, during) == expected.sorted_by(place_in_list)
 }
 
 test "the clocks do change near each of those midnights" {

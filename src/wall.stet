@@ -45,6 +45,10 @@ pub fn Span.overlaps(self, other: Span) -> Bool {
   @from.minute < other.until.minute and other.from.minute < @until.minute
 }
 
+pub fn Span.contains(self, other: Span) -> Bool {
+  @from.minute <= other.from.minute and other.until.minute <= @until.minute
+}
+
 // Returns the first minute after `now` at which the span starts or ends, or the largest Int if it's
 // over.
 pub fn Span.next_change(self, now: Minute) -> Int {
