@@ -1,6 +1,7 @@
-// Writes a report as JSON, for a pager or a payroll system. Moments are in UTC.
+// Writes a report or a list of candidates as JSON, for a pager or a payroll system. Moments are in
+// UTC.
 import json { Json }
-import oncall { HolidayShare, Money, Name, Report, TimeSpent, Uncovered }
+import oncall { Candidate, HolidayShare, Money, Name, Report, TimeSpent, Uncovered }
 
 data Document { timeline: List<ShiftRow>, uncovered: List<Uncovered>, people: List<PersonRow> }
 data ShiftRow { from: Moment, until: Moment, first: Name?, second: Name? }
@@ -14,7 +15,19 @@ data PersonRow {
   holiday_share: HolidayShare?,
 }
 
+data CandidateList { candidates: List<CandidateRow> }
+
+// The figures are in seconds.
+data CandidateRow {
+  person: Name,
+  uncovered: Int,
+  no_second: Int,
+  longest_run: Int,
+  time_first: Int,
+}
+
 Document is Json
+CandidateList is Json
 ShiftRow is Json { writes_null = true }
 PersonRow is Json { writes_null = true }
 
@@ -35,6 +48,18 @@ pub fn render(report: Report) -> Text {
   })
 
   json.encode(Document { timeline, uncovered: report.uncovered, people }) + "\n"
+}
+
+pub fn render_candidates(found: [Candidate]) -> Text {
+  candidates = found.map(candidate => CandidateRow {
+    person: candidate.person,
+    uncovered: candidate.uncovered.seconds(),
+    no_second: candidate.no_second.seconds(),
+    longest_run: candidate.longest_run.seconds(),
+    time_first: candidate.time_first.seconds(),
+  })
+
+  json.encode(CandidateList { candidates }) + "\n"
 }
 
 fn in_seconds(spent: TimeSpent) -> Seconds {

@@ -6,6 +6,7 @@ import ../helpers { chain, example, example_relieving, example_with, relief, wee
 with scenarios
 
 const example_report: [u8] = embed "../../examples/report.txt"
+const leave: [u8] = embed "../../examples/leave.json"
 
 // Its report has odd minutes, both kinds of gap, and a holiday whose first hour comes twice.
 // The two reports were worked out by hand.
@@ -22,6 +23,7 @@ fn with_files(scene: fn()) {
       ("team.json", example),
       ("typo.json", typo),
       ("havana.json", havana),
+      ("leave.json", leave),
       ("no_windows.json", example_with(weekend_window, "")),
     ],
     scene,
@@ -115,5 +117,104 @@ test "reliefs that overlap or form a loop exit with 1, even outside the period" 
   with_team(example_relieving(chain + [added]), () => {
     expect run_command("team.json {period}")
       == CommandResult { exit_code: 1, stderr: "oncall: \"schedule.reliefs[2]\": {why}\n" }
+  })
+}
+
+test "--relieve lists the candidates in place of the report, as a table or as JSON" {
+  command = "leave.json --from 2027-01-05 --to 2027-02-14 --relieve Cy "
+    + `--start "2027-01-18 09:00" --end "2027-01-25 09:00"`
+  with_files(() => {
+    expect run_command(command) == CommandResult {
+      stdout: """
+        Candidates
+        Person  Uncovered  No second  Longest run  Hours first
+        Ann          0:00       0:00       168:00       321:00
+        Eve          0:00       0:00       168:00       336:00
+        Bo           0:00       0:00       336:00       336:00
+        Dee          0:00       0:00       336:00       336:00
+
+        """,
+    }
+
+    expect run_command("{command} --json").stdout.starts_with(
+      `{"candidates":[{"person":"Ann","uncovered":0,"no_second":0,"longest_run":604800,"time_first":1155600},`
+    )
+  })
+}
+
+// Searches the example's last ten days of March. The times are written as "03-25 18:00".
+fn search_command(person: Str, start: Str, end: Str) -> Text {
+  "team.json --from 2027-03-22 --to 2027-03-31 --relieve '{person}' --start '2027-{start}' --end '2027-{end}'"
+}
+
+test "each of a candidate's figures is printed in its own place" {
+  command = search_command("Dee", "03-28 12:00", "03-28 17:30")
+  with_files(() => {
+    expect run_command(command).stdout.lines()[2]
+      == "Bo           0:30      46:30        15:00        20:30"
+    expect json.parse(run_command("{command} --json").stdout).at("candidates").item(0).json()
+      == `{"person":"Bo","uncovered":1800,"no_second":167400,"longest_run":54000,"time_first":73800}`
+  })
+}
+
+test "a search that finds nobody says so, and exits with 0" {
+  command = search_command("Cy", "03-22 00:00", "04-01 00:00")
+  others_away = [
+    relief("Ann", "Cy", "03-22 00:00", "03-22 00:01"),
+    relief("Bo", "Cy", "03-31 23:59", "04-01 00:00"),
+  ]
+  with_team(example_relieving(others_away), () => {
+    expect run_command(command) == CommandResult { stdout: "Candidates\nNone.\n" }
+    expect run_command("{command} --json") == CommandResult { stdout: `{"candidates":[]}` + "\n" }
+  })
+}
+
+test "a search exits with 1 if the team is refused" {
+  with_team(example_relieving([relief("Ann", "Zed", "04-25 18:00", "04-26 09:00")]), () => {
+    expect run_command(search_command("Cy", "03-26 08:00", "03-26 12:00")) == CommandResult {
+      exit_code: 1,
+      stderr: "oncall: \"schedule.reliefs[0]\": Zed isn't one of the people\n",
+    }
+  })
+}
+
+test "a search exits with 1 for an unknown name, or someone who is already relieved" {
+  with_team(example_relieving([relief("Cy", "Ann", "03-25 18:00", "03-26 09:00")]), () => {
+    expect run_command(search_command("Cy", "03-26 08:00", "03-26 12:00")) == CommandResult {
+      exit_code: 1,
+      stderr: "oncall: \"schedule.reliefs[0]\": Cy is already relieved during that stretch\n",
+    }
+
+    expect run_command(search_command("Cy", "03-26 09:00", "03-26 12:00")).exit_code == 0
+    expect run_command(search_command("Zed", "03-26 08:00", "03-26 12:00"))
+      == CommandResult { exit_code: 1, stderr: "oncall: Zed isn't one of the people\n" }
+    expect run_command(search_command("", "03-26 08:00", "03-26 12:00")).exit_code == 1
+  })
+}
+
+test "a search's three options come together, and give a stretch within the period" {
+  (start, end) = (`--start "2027-03-26 08:00"`, `--end "2027-03-26 12:00"`)
+  partial: List<Text> = [
+    "--relieve Cy",
+    start,
+    end,
+    "--relieve Cy {start}",
+    "--relieve Cy {end}",
+    "{start} {end}",
+  ]
+  with_team(example_relieving([relief("Cy", "Ann", "03-25 18:00", "03-26 09:00")]), () => {
+    for options in partial {
+      expect run_command("team.json --from 2027-03-22 --to 2027-03-31 {options}") == CommandResult {
+        exit_code: 2,
+        stderr: "oncall: --relieve, --start and --end must be given together (see --help)\n",
+      }
+    }
+
+    expect run_command(search_command("Cy", "03-31 18:00", "04-01 00:00")).exit_code == 0
+    expect run_command(search_command("Cy", "03-31 18:00", "04-01 00:01")).exit_code == 2
+    expect run_command(search_command("Cy", "03-21 23:59", "03-22 09:00")).exit_code == 2
+    expect run_command(search_command("Cy", "03-23 09:00", "03-23 09:00")).exit_code == 2
+    expect run_command(search_command("Cy", "03-23 09:01", "03-23 09:00")).exit_code == 2
+    expect run_command(search_command("Cy", "03-23", "03-24")).exit_code == 2
   })
 }

@@ -1,5 +1,5 @@
-// Lays a report out as tables, for people to read.
-import oncall { Gap, Report, Statement }
+// Lays a report or a list of candidates out as tables, for people to read.
+import oncall { Candidate, Gap, Report, Statement }
 import unicode
 
 pub fn render(report: Report) -> Text {
@@ -9,6 +9,18 @@ pub fn render(report: Report) -> Text {
     "Standby pay\n{pay_table(report.statements)}",
     "Holidays\n{holiday_table(report.statements)}",
   ].join("\n")
+}
+
+pub fn render_candidates(candidates: [Candidate]) -> Text {
+  headings: List<Text> = ["Person", "Uncovered", "No second", "Longest run", "Hours first"]
+  rows: List<List<Text>> = candidates.map(candidate => [
+    candidate.person,
+    hours(candidate.uncovered),
+    hours(candidate.no_second),
+    hours(candidate.longest_run),
+    hours(candidate.time_first),
+  ])
+  "Candidates\n{layout(headings, rows, [:left, :right, :right, :right, :right])}"
 }
 
 fn timeline_table(report: Report) -> Text {
