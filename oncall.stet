@@ -213,11 +213,20 @@ pub fn candidates(team: Team, period: Span, person: Str, during: Span) -> List<C
   if not period.contains(during) { fail CannotRelieve.outside_period }
 
   // A team is refused just as it would be for its report, even if there's no candidate.
-  _ = report(team, period)
+  in_zone = report(team, period).zone
 
-  search.possible_reliefs(team, person, during)
-    .map(relief => Candidate.measure(relief.by, report(team.with_relief(relief), period).timeline))
-    .sorted_by(candidate => candidate.rank())
+  // A relief changes nothing outside its stretch, so the rest of the period is flattened just once.
+  before = timeline.flatten_between(team.schedule, period.from, during.from)
+  after = timeline.flatten_between(team.schedule, during.until, period.until)
+  found = search.possible_reliefs(team, person, during).map(relief => {
+    stretches = before + timeline.flatten(team.schedule.with_relief(relief), during) + after
+
+    // This fails if the relief would get the team refused for its pay.
+    _ = pay.statements(team.people, stretches, team.pay, in_zone)
+    Candidate.measure(relief.by, shifts.in_real_time(stretches, period, in_zone))
+  })
+
+  found.sorted_by(candidate => candidate.rank())
 }
 
 fn gaps_in(all_shifts: [Shift]) -> List<Uncovered> {

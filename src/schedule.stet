@@ -15,6 +15,10 @@ pub data Schedule {
   when_absent: Policy,
 }
 
+pub fn Schedule.with_relief(self, take relief: Relief) -> Schedule {
+  Schedule { ..self, reliefs: @reliefs + [relief] }
+}
+
 // Everyone in the layers that apply, from the top down and in turn, once the swaps and then the
 // reliefs have been made.
 pub spec fn Schedule.order_at(self, minute: Minute) -> [Name] {

@@ -49,10 +49,6 @@ pub fn Team.time_zone(self) -> Zone fails Problem {
   tzdata.load(@zone) else fail Problem.unknown_zone(@zone)
 }
 
-pub fn Team.with_relief(self, take relief: Relief) -> Team {
-  Team { ..self, schedule: Schedule { ..@schedule, reliefs: @schedule.reliefs + [relief] } }
-}
-
 pub spec fn Team.is_valid(self) -> Bool {
   are_different_people(@people)
     and names_only(@schedule, @people)

@@ -55,3 +55,8 @@ pub fn flatten(schedule: Schedule, period: Span) -> List<Stretch> {
 
   stretches
 }
+
+// The same for a period that may be empty.
+pub fn flatten_between(schedule: Schedule, from: WallTime, until: WallTime) -> List<Stretch> {
+  if from == until { [] } else { flatten(schedule, Span { from, until }) }
+}

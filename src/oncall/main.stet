@@ -11,7 +11,8 @@ import time
 import ./json_report
 import ./text_report
 
-// Prints who is on call, the uncovered stretches, and each person's pay and share of holidays.
+// Prints who is on call, the uncovered stretches, and each person's pay and share of holidays,
+// or else who could relieve someone.
 data Options {
   file: cli.File,
   from: time.Date,   // the first day
