@@ -219,7 +219,8 @@ pub fn candidates(team: Team, period: Span, person: Str, during: Span) -> List<C
   before = timeline.flatten_between(team.schedule, period.from, during.from)
   after = timeline.flatten_between(team.schedule, during.until, period.until)
   found = search.possible_reliefs(team, person, during).map(relief => {
-    stretches = before + timeline.flatten(team.schedule.with_relief(relief), during) + after
+    stretches =
+      copy before + timeline.flatten(team.schedule.with_relief(relief), during) + copy after
 
     // This fails if the relief would get the team refused for its pay.
     _ = pay.statements(team.people, stretches, team.pay, in_zone)

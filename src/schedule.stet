@@ -127,6 +127,15 @@ pub fn Schedule.next_change(self, now: Minute) -> Int {
     }
   }
 
+  prove every relief in @reliefs { next <= relief.during.next_change(now) }
+  prove every later: Minute {
+    if now <= later < next { in_force(@reliefs, later) == in_force(@reliefs, now) }
+  } by {
+    if now <= later < next {
+      filter_same(@reliefs, relief => relief.during.has(later), relief => relief.during.has(now))
+    }
+  }
+
   next
 }
 

@@ -170,14 +170,26 @@ fn check_loops(listed: [Relief]) {
 
   claim succeeds == reliefs.have_no_loop(listed)
 
-  for relief in listed {
+  for done, relief in listed {
+    invariant every earlier in listed[..done] {
+      reliefs.ends_well(earlier.person, listed, earlier.during.from.minute)
+    }
+
     start = relief.during.from
     holder = last_reliever(relief.person, reliefs.in_force(listed, start.minute))
 
     // This finds one that's in the loop itself, whereas `relief` may only lead into it.
     if listed.find_where(other => other.person == holder and other.during.has(start.minute))
         is some(index) {
+      prove not reliefs.have_no_loop(listed) by {
+        if reliefs.have_no_loop(listed) {
+          reliefs.only_loops_end_badly(relief.person, listed, start.minute)
+        }
+      }
+
       fail Problem.reliefs_loop(index, start)
     }
   }
+
+  proof reliefs.loops_show_at_a_start(listed)
 }

@@ -58,5 +58,7 @@ pub fn flatten(schedule: Schedule, period: Span) -> List<Stretch> {
 
 // The same for a period that may be empty.
 pub fn flatten_between(schedule: Schedule, from: WallTime, until: WallTime) -> List<Stretch> {
+  require from.minute <= until.minute
+
   if from == until { [] } else { flatten(schedule, Span { from, until }) }
 }
