@@ -7,6 +7,7 @@ import ./src/layers { Layer, Name }
 import ./oncall { Report, report }
 import ./src/paid_time { length_of_shifts }
 import ./src/pay { Statement }
+import ./src/reliefs { Relief }
 import ./src/schedule { Schedule }
 import ./src/shifts
 import ./src/team { Team, names_only }
@@ -47,6 +48,67 @@ pub proof fn a_swap_shifts_no_other_turn(
       prove not during.has(minute)
       schedule.a_swap_shifts_no_other_turn(with_swap.schedule, without.schedule, index, minute)
     }
+  }
+}
+
+// The same goes for a relief.
+pub proof fn a_relief_changes_nothing_outside_it(
+  with_relief: Team,
+  without: Team,
+  index: Size,
+  periods: (Span, Span),
+  moment: Moment,
+) {
+  require index < with_relief.schedule.reliefs.size
+  require without.schedule.reliefs == with_relief.schedule.reliefs.without(index)
+  require with_relief.schedule
+    == Schedule { ..without.schedule, reliefs: with_relief.schedule.reliefs }
+  require with_relief.zone == without.zone
+
+  claim if report(with_relief, periods.0) returns relieved
+      and report(without, periods.1) returns usual
+      and not is_during(moment, with_relief.schedule.reliefs[index].during, relieved.zone) {
+    every shift in relieved.timeline {
+      every other in usual.timeline {
+        if shift.has(moment) and other.has(moment) { shift.cover == other.cover }
+      }
+    }
+  }
+
+  if report(with_relief, periods.0) returns relieved {
+    during = with_relief.schedule.reliefs[index].during
+    minute = minute_at(moment, relieved.zone)
+    prove if relieved.timeline.any(shift => shift.has(moment)) {
+      is_during(moment, periods.0, relieved.zone)
+    }
+
+    if is_during(moment, periods.0, relieved.zone)
+        and not is_during(moment, during, relieved.zone) {
+      prove not during.has(minute)
+      schedule.a_relief_changes_no_other_minute(
+        with_relief.schedule, without.schedule, index, minute,
+      )
+    }
+  }
+}
+
+pub proof fn nobody_is_on_call_while_relieved(
+  team: Team,
+  period: Span,
+  relief: Relief,
+  moment: Moment,
+) {
+  require team.schedule.reliefs.has(relief)
+
+  claim if report(team, period) returns found and is_during(moment, relief.during, found.zone) {
+    every shift in found.timeline {
+      if shift.has(moment) { not shift.cover.calls(relief.person) }
+    }
+  }
+
+  if report(team, period) returns found and is_during(moment, relief.during, found.zone) {
+    schedule.the_relieved_are_in_no_line(team.schedule, relief, minute_at(moment, found.zone))
+    turns_are_kept(team, period, moment, relief.person)
   }
 }
 

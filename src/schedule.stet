@@ -87,6 +87,39 @@ pub proof fn a_swap_shifts_no_other_turn(
   claim with_swap.cover_at(minute) == without.cover_at(minute)
 }
 
+// Taking a relief out of a schedule changes no minute outside that relief.
+pub proof fn a_relief_changes_no_other_minute(
+  with_relief: Schedule,
+  without: Schedule,
+  index: Size,
+  minute: Minute,
+) {
+  require index < with_relief.reliefs.size and without.reliefs == with_relief.reliefs.without(index)
+  require with_relief == Schedule { ..without, reliefs: with_relief.reliefs }
+  require not with_relief.reliefs[index].during.has(minute)
+
+  claim if without.cover_at(minute) returns _ {
+    with_relief.gives(without.cover_at(minute), minute)
+  }
+
+  prove in_force(with_relief.reliefs, minute) == in_force(without.reliefs, minute)
+}
+
+// No policy can call someone who is relieved, because they're left in no layer's line.
+pub proof fn the_relieved_are_in_no_line(schedule: Schedule, relief: Relief, minute: Minute) {
+  require reliefs.have_no_loop(schedule.reliefs)
+  require schedule.reliefs.has(relief) and relief.during.has(minute)
+
+  claim not schedule.order_at(minute).has(relief.person)
+
+  prove every person: Name {
+    end_of_chain(person, schedule.reliefs.filter(other => other.during.has(minute)))
+      != relief.person
+  } by {
+    reliefs.only_loops_end_badly(person, schedule.reliefs, minute)
+  }
+}
+
 // Returns a minute after `now`, before which the cover stays the same.
 pub fn Schedule.next_change(self, now: Minute) -> Int {
   claim result > now
