@@ -40,9 +40,6 @@ None.
   the relieved person, and a gap that's left says that everyone who could be called is absent.
 - A relief is refused if it has an unknown name, is by the same person, overlaps another of that
   person's, or is part of a loop at any minute, even outside the period.
-- A candidate is anyone else who is neither absent nor relieved at any minute of the stretch.
-  Candidates are sorted by uncovered time, time with no second, longest run as first and total time
-  as first, all over the whole period, and then by the order of `people`.
 - Reliefs and candidates are checked by the wall clock, so an overlap, a loop or an absence counts
   even if it's only in an hour that the clocks skip. A candidate's figures are time that passes.
 - A search is refused if the report would be, or if any candidate's relief would make someone's pay

@@ -1,8 +1,8 @@
 # Layered on-call rotations
 
-A library that flattens stacked rotations, swaps and absences into one timeline of who is first and
-second on call. It also gives the uncovered stretches, each person's standby pay and their share of
-holidays. A small command drives it.
+A library that flattens stacked rotations, swaps, reliefs and absences into one timeline of who is
+first and second on call. It also gives the uncovered stretches, each person's standby pay and their
+share of holidays, and finds who could relieve someone. A small command drives it.
 
 ## The command
 
@@ -23,6 +23,7 @@ team's wall clock. A stretch includes its `from` and stops just before its `unti
 | `people` | Everyone who is named anywhere else, spelled the same way. |
 | `schedule.layers` | The rotations, from the top down. In each, `people` take turns of length `turn` (`12h`, `3d`, `1w`) from the handover at `starts`. Optionally it applies `only` in some weekly windows, or `ends`. |
 | `schedule.swaps` | Optional. The two people `between` trade places `during` a stretch. |
+| `schedule.reliefs` | Optional. A `person` is relieved `by` someone else `during` a stretch. |
 | `schedule.absences` | Optional. A `person` can't be called `during` a stretch. |
 | `schedule.when_absent` | One of the policies below. |
 | `pay.first`, `pay.second` | Hourly rates for a `weekday`, a `weekend` day and a `holiday`. |
@@ -50,22 +51,71 @@ Three things take a little care:
 - **There are no vacant places.** A placeholder such as `TBD` is paid and counts as cover, unless you
   give it an absence for as long as the place is vacant.
 
+## A swap, a relief or an absence?
+| To say | Use | What happens |
+|-|-|-|
+| "Cy and Bo trade places" | A swap | Each takes the other's places, so Cy may still be the backup. |
+| "Ann takes Cy's Thursday night" | A relief | Ann takes all of Cy's places and keeps her own. Cy isn't called at all. |
+| "Cy is away" | An absence | Cy isn't called, and the policy decides who stands in, if anyone. |
+
+    "reliefs": [
+      {"person": "Cy", "by": "Ann", "during": {"from": "2027-03-25 18:00", "until": "2027-03-26 09:00"}}
+    ]
+
+Swaps are made first, then reliefs, and then the policy skips the absent. So to choose the stand-in
+for someone's leave, write both an absence and a relief. NOTES.md has the rules for chains of reliefs
+and absent relievers, and says which reliefs are refused.
+
+## Finding someone to relieve a person
+
+    tmp/oncall examples/leave.json --from 2027-01-05 --to 2027-02-14 \
+      --relieve Cy --start "2027-01-18 09:00" --end "2027-01-25 09:00"
+
+    Candidates
+    Person  Uncovered  No second  Longest run  Hours first
+    Ann          0:00       0:00       168:00       321:00
+    Eve          0:00       0:00       168:00       336:00
+    Bo           0:00       0:00       336:00       336:00
+    Dee          0:00       0:00       336:00       336:00
+
+That lists everyone else who is neither absent nor relieved at any minute of the stretch. The figures
+are for the whole period, as it would be with that relief added: the time that's uncovered, the time
+with a first and no second, and the candidate's longest unbroken run and total time as first. The
+list is sorted by them in that order, lowest first, and then by the order of `people`. A run is cut
+off at the period's ends, so include the turns on either side of the stretch.
+
+`--json` gives the figures in seconds. The command exits with 0 even if there's no candidate. It exits
+with 1 if the team is refused, the name is unknown or that person is already relieved during part of
+the stretch. It exits with 2 unless the three options come together, the start is before the end, and
+the stretch lies within the period.
+
 ## The library
 `oncall.report` takes a `Team`, which can be read from JSON or built in code, and any span of time.
 It touches no file and no clock. Add it to a Stet project with `stet add DIR ops/oncall`, where DIR
 is this folder. [oncall.stet](oncall.stet) lists the types that it exports.
 
 ```stet
-import ops/oncall { Span, Team }
+import ops/oncall { Relief, Span, Team }
 
 pub fn pay_slips(source: [u8], period: Span) -> List<Text> {
   report = oncall.report(Team.from_json(source), period)
   report.statements.map(statement => "{statement.person} is owed {statement.pay}")
 }
+
+// Has the best candidate relieve Cy, and returns false if there's none.
+pub fn relieve_cy(edit team: Team, period: Span, during: Span) -> Bool {
+  found = oncall.candidates(team, period, "Cy", during)
+  best = found.first() else return false
+  team.schedule.reliefs.push(Relief { person: "Cy", by: best.person, during })
+  true
+}
 ```
 
 Ten years with 60 people, 1,770 swaps and 6,000 absences take about a second. The time grows with
-the square of the number of swaps and absences, so four times as many take over ten seconds.
+the square of the number of swaps, reliefs and absences, so four times as many take over ten seconds.
+A search of one such year takes under a second for a day's stretch. It grows with the stretch, which
+is worked out again for each candidate. The slowest that was tried took 49 seconds, with 55 candidates
+for a stretch of a whole year that had 8,770 swaps, reliefs and absences.
 
 ## What's proved
 These hold of the report that `oncall.report` returns, in real time, for any team, period and zone.
@@ -77,18 +127,19 @@ The claims are on that function, in proved.stet, and on `Crew` in src/cover.stet
 - A new shift starts only when the first, the second or the reason for a gap changes.
 - Nobody is their own backup.
 - Nobody is on call at any moment of their absence.
-- Taking a swap away changes nobody's place at any moment outside that swap.
+- Nobody is on call at any moment when they're relieved.
+- Taking a swap or a relief away changes nobody's place at any moment outside it.
 - A layer that has a list of windows applies only while one of them is open.
-- Whoever's turn it is in the top layer that applies, after any swaps, is first unless they're
-  absent. The next different person is on call too unless they're absent.
+- Whoever's turn it is in the top layer that applies, after any swaps and reliefs, is first unless
+  they're absent. The next different person is on call too unless they're absent.
 - Under each policy, there's no gap, and no first without a second, while someone else whom the
   policy may call is there. Nobody is called whom it may not call.
 - Each of `people` has one statement, and nobody else is ever on call. A statement's time is just
   that person's time in the timeline, for each role and kind of day. Their pay is that time at the
   team's rates, rounded to the nearest cent.
-- A team is refused if it has an unknown name or zone, a person twice, or overlapping swaps between
-  the same two people. Any other is accepted, if the period is within the calendar and no rate is
-  over ten million an hour.
+- A team is refused if it has an unknown name or zone, a person twice, overlapping swaps between the
+  same two people, overlapping reliefs of one person, or reliefs that form a loop at any minute. Any
+  other is accepted, if the period is within the calendar and no rate is over ten million an hour.
 
 In all of these, a wall-clock time means the first moment at which the zone's clocks show that time
 or a later one. So an absence that ends during a repeated hour is over for all of the second pass.
@@ -99,19 +150,23 @@ check in this project can fail. The one explicit panic, below, isn't ruled out.
 
 ## What's only tested
 - Which stand-in a policy picks when it has several, and which place each of the two then has.
+- That the order of the list of reliefs doesn't matter, and which relief a refusal names.
+- The search for candidates.
 - Which spellings of a name count as the same person.
 - Holiday shares.
 - Reading the team's file, which includes refusing an empty list of windows.
 - That a team which is written out as JSON reads back the same.
 - The command line, printing the report, and the exit codes.
 
-Besides examples, whole reports on generated teams are compared with a slow model, to the minute. It
-runs across eleven clock changes in ten zones, including those at midnight and one that skips a day,
-with any weekend days and with several swaps between the same two people. A script checks the
-built program's JSON over ten busy years. Another, slow/another_project.sh, uses the library from a
-new project, and is run by hand.
+Besides examples, whole reports on generated teams are compared with a slow model, to the minute, and
+searches to the half hour. It runs across eleven clock changes in ten zones, including those at
+midnight and one that skips a day, with any weekend days, with several swaps between the same two
+people, and with chains and loops of reliefs. A script checks the built program's JSON over ten busy
+years, and a year's search against the report with each relief added. Another,
+slow/another_project.sh, uses the library from a new project, and is run by hand.
 
 ## What's checked as it runs
 A caller's code panics if it builds a value that breaks its type's rule, such as a `Span` that ends
-before it starts, or an empty list of `Windows`. In a file, such a value is refused. The program's
-one explicit panic is for a holiday share that can't be worked out, which would take a bug.
+before it starts, an empty list of `Windows`, or a `Relief` of someone by themselves. In a file, such
+a value is refused. The program's one explicit panic is for a holiday share that can't be worked out,
+which would take a bug.

@@ -210,6 +210,8 @@ pub fn report(team: Team, period: Span) -> Report fails Problem | OutsideCalenda
 // Lists who could relieve the person for a stretch of the period, best first.
 pub fn candidates(team: Team, period: Span, person: Str, during: Span) -> List<Candidate>
     fails Problem | OutsideCalendar | PayTooLarge | CannotRelieve {
+  claim terminates
+
   if not period.contains(during) { fail CannotRelieve.outside_period }
 
   // A team is refused just as it would be for its report, even if there's no candidate.
