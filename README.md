@@ -119,7 +119,8 @@ for a stretch of a whole year that had 8,770 swaps, reliefs and absences.
 
 ## What's proved
 These hold of the report that `oncall.report` returns, in real time, for any team, period and zone.
-The claims are on that function, in proved.stet, and on `Crew` in src/cover.stet.
+The claims are on that function and `oncall.candidates`, in proved.stet, and on `Crew` in
+src/cover.stet.
 
 - Every moment of the period has exactly one first responder or is in exactly one uncovered stretch,
   and never both. The uncovered list has just the timeline's gaps, in order, each with the right
@@ -140,18 +141,23 @@ The claims are on that function, in proved.stet, and on `Crew` in src/cover.stet
 - A team is refused if it has an unknown name or zone, a person twice, overlapping swaps between the
   same two people, overlapping reliefs of one person, or reliefs that form a loop at any minute. Any
   other is accepted, if the period is within the calendar and no rate is over ten million an hour.
+- Nobody whom `oncall.candidates` lists is absent or relieved during the stretch. Adding their relief
+  is accepted, under the same limit on rates. The figures that were shown are those that are read
+  from the timeline of that team's report.
 
 In all of these, a wall-clock time means the first moment at which the zone's clocks show that time
 or a later one. So an absence that ends during a repeated hour is over for all of the second pass.
 
-The proofs start from a `Team` and stop at a `Report`. They take the built-in zone rules, and the
-claims of Stet's own libraries, as given. Every call comes to an end, and no index, overflow or range
-check in this project can fail. The one explicit panic, below, isn't ruled out.
+The proofs start from a `Team` and stop at a `Report` or a list of candidates. They take the
+built-in zone rules, and the claims of Stet's own libraries, as given. Every call comes to an end, and
+no index, overflow or range check in this project can fail. The one explicit panic, below, isn't ruled
+out.
 
 ## What's only tested
 - Which stand-in a policy picks when it has several, and which place each of the two then has.
 - That the order of the list of reliefs doesn't matter, and which relief a refusal names.
-- The search for candidates.
+- That a search lists everyone who is free, in the right order, and when it's refused.
+- Reading a candidate's four figures from a timeline.
 - Which spellings of a name count as the same person.
 - Holiday shares.
 - Reading the team's file, which includes refusing an empty list of windows.

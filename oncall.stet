@@ -120,6 +120,14 @@ pub fn report(team: Team, period: Span) -> Report fails Problem | OutsideCalenda
     )
   }
 
+  claim if succeeds {
+    shifts.run_end_to_end(
+      result.timeline,
+      moment_of(period.from, result.zone),
+      moment_of(period.until, result.zone),
+    )
+  }
+
   claim if succeeds { shifts.are_joined(result.timeline) }
   claim if succeeds { lists_the_gaps(result.uncovered, result.timeline) }
 
@@ -211,6 +219,20 @@ pub fn report(team: Team, period: Span) -> Report fails Problem | OutsideCalenda
 pub fn candidates(team: Team, period: Span, person: Str, during: Span) -> List<Candidate>
     fails Problem | OutsideCalendar | PayTooLarge | CannotRelieve {
   claim terminates
+  claim if succeeds { report(team, period) returns _ }
+  claim if succeeds {
+    every candidate in result {
+      every relief: Relief {
+        if relief.person == person and relief.by == candidate.person and relief.during == during {
+          search.is_possible(relief, team) and every relieved: Schedule {
+            if relieved.adds(relief, team.schedule) {
+              candidate.fits(relieved, period, report(team, period).zone)
+            }
+          }
+        }
+      }
+    }
+  }
 
   if not period.contains(during) { fail CannotRelieve.outside_period }
 
@@ -220,16 +242,9 @@ pub fn candidates(team: Team, period: Span, person: Str, during: Span) -> List<C
   // A relief changes nothing outside its stretch, so the rest of the period is flattened just once.
   before = timeline.flatten_between(team.schedule, period.from, during.from)
   after = timeline.flatten_between(team.schedule, during.until, period.until)
-  found = search.possible_reliefs(team, person, during).map(relief => {
-    stretches =
-      copy before + timeline.flatten(team.schedule.with_relief(relief), during) + copy after
-
-    // This fails if the relief would get the team refused for its pay.
-    _ = pay.statements(team.people, stretches, team.pay, in_zone)
-    Candidate.measure(relief.by, shifts.in_real_time(stretches, period, in_zone))
-  })
-
-  found.sorted_by(candidate => candidate.rank())
+  search.possible_reliefs(team, person, during)
+    .map(relief => search.try_out(relief, team, period, before, after, in_zone))
+    .sorted_by(candidate => candidate.rank())
 }
 
 fn gaps_in(all_shifts: [Shift]) -> List<Uncovered> {

@@ -4,11 +4,12 @@ import zone { Zone }
 import ./src/clock { is_during, minute_at, moment_of }
 import ./src/cover { Role, is_planned }
 import ./src/layers { Layer, Name }
-import ./oncall { Report, report }
+import ./oncall { Candidate, Report, candidates, report }
 import ./src/paid_time { length_of_shifts }
 import ./src/pay { Statement }
 import ./src/reliefs { Relief }
 import ./src/schedule { Schedule }
+import ./src/search
 import ./src/shifts
 import ./src/team { Team, names_only }
 import ./src/wall { Minute, Span }
@@ -109,6 +110,41 @@ pub proof fn nobody_is_on_call_while_relieved(
   if report(team, period) returns found and is_during(moment, relief.during, found.zone) {
     schedule.the_relieved_are_in_no_line(team.schedule, relief, minute_at(moment, found.zone))
     turns_are_kept(team, period, moment, relief.person)
+  }
+}
+
+// Adding a listed candidate's relief is accepted, and its report has the figures that were shown.
+pub proof fn a_candidate_is_as_shown(
+  usual: Team,
+  period: Span,
+  relief: Relief,
+  shown: Candidate,
+  relieved: Team,
+) {
+  require relieved.schedule.adds(relief, usual.schedule)
+  require relieved == Team { ..usual, schedule: relieved.schedule }
+  require shown.person == relief.by
+
+  claim if candidates(usual, period, relief.person, relief.during) returns listed
+      and listed.has(shown) {
+    relieved.is_valid()
+      and (if report(relieved, period) returns found {
+        Candidate.measure(relief.by, found.timeline) == shown
+      })
+  }
+
+  if candidates(usual, period, relief.person, relief.during) returns listed and listed.has(shown) {
+    search.stays_valid(usual, relief, relieved)
+    if report(relieved, period) returns found {
+      prove shown.fits(relieved.schedule, period, found.zone)
+      prove shifts.are_timeline(
+        found.timeline,
+        relieved.schedule,
+        moment_of(period.from, found.zone),
+        moment_of(period.until, found.zone),
+        found.zone,
+      )
+    }
   }
 }
 

@@ -19,6 +19,11 @@ pub fn Schedule.with_relief(self, take relief: Relief) -> Schedule {
   Schedule { ..self, reliefs: @reliefs + [relief] }
 }
 
+// Says that this is the usual schedule with the relief added.
+pub spec fn Schedule.adds(self, relief: Relief, usual: Schedule) -> Bool {
+  @reliefs == usual.reliefs + [relief] and self == Schedule { ..usual, reliefs: @reliefs }
+}
+
 // Everyone in the layers that apply, from the top down and in turn, once the swaps and then the
 // reliefs have been made.
 pub spec fn Schedule.order_at(self, minute: Minute) -> [Name] {

@@ -48,6 +48,83 @@ pub spec fn are_joined(shifts: [Shift]) -> Bool {
   every i in 1..shifts.size { shifts[i - 1].cover != shifts[i].cover }
 }
 
+pub spec fn are_timeline(
+  shifts: [Shift],
+  schedule: Schedule,
+  start: Moment,
+  end: Moment,
+  in_zone: Zone,
+) -> Bool {
+  run_end_to_end(shifts, start, end)
+    and are_joined(shifts)
+    and every shift in shifts { shift.follows(schedule, in_zone) }
+}
+
+// However a schedule's timeline is worked out, it has the same shifts.
+pub proof fn only_one_timeline(
+  one: [Shift],
+  other: [Shift],
+  schedule: Schedule,
+  start: Moment,
+  end: Moment,
+  in_zone: Zone,
+) {
+  decreases one.size
+
+  claim if are_timeline(one, schedule, start, end, in_zone)
+      and are_timeline(other, schedule, start, end, in_zone) {
+    one == other
+  }
+
+  if are_timeline(one, schedule, start, end, in_zone)
+      and are_timeline(other, schedule, start, end, in_zone) {
+    last_shift(one, schedule, start, end, in_zone)
+    last_shift(other, schedule, start, end, in_zone)
+    if one.last() is some(a) and other.last() is some(b) {
+      prove a.has(end - 1us) and b.has(end - 1us)
+      prove a.cover == b.cover
+      prove if a.from < b.from { a.has(b.from - 1us) }
+      prove if b.from < a.from { b.has(a.from - 1us) }
+      prove a == b
+      only_one_timeline(
+        one[..one.size - 1],
+        other[..other.size - 1],
+        schedule,
+        start,
+        a.from,
+        in_zone,
+      )
+    }
+  }
+}
+
+// The last shift reaches back to the start or to a change of cover, and the rest are a timeline
+// too.
+proof fn last_shift(
+  shifts: [Shift],
+  schedule: Schedule,
+  start: Moment,
+  end: Moment,
+  in_zone: Zone,
+) {
+  spec rest = shifts[..max(shifts.size - 1, 0)]
+
+  require are_timeline(shifts, schedule, start, end, in_zone)
+  decreases shifts.size
+
+  claim if shifts.last() is some(last) {
+    start <= last.from
+      and are_timeline(rest, schedule, start, last.from, in_zone)
+      and (last.from == start
+        or not schedule.gives(last.cover, minute_at(last.from - 1us, in_zone)))
+  }
+
+  if shifts.last() is some(last) and rest.last() is some(previous) {
+    last_shift(rest, schedule, start, last.from, in_zone)
+    prove previous.has(last.from - 1us)
+  }
+}
+
 // Leaves out the stretches that the clocks skip, and joins neighbors that have the same cover.
 pub fn in_real_time(stretches: [Stretch], period: Span, in_zone: Zone) -> List<Shift> {
   proved require timeline.run_end_to_end(stretches, period.from.minute, period.until.minute)

@@ -45,6 +45,7 @@ pub fn flatten(schedule: Schedule, period: Span) -> List<Stretch> {
 
   claim every stretch in result { stretch.follows(schedule) }
   claim every stretch in result { respects_absences(stretch, schedule) }
+  claim every stretch in result { period.contains(stretch.during) }
 
   var stretches = List<Stretch>(), from = period.from
   while from.minute < period.until.minute {
@@ -59,6 +60,12 @@ pub fn flatten(schedule: Schedule, period: Span) -> List<Stretch> {
 // The same for a period that may be empty.
 pub fn flatten_between(schedule: Schedule, from: WallTime, until: WallTime) -> List<Stretch> {
   require from.minute <= until.minute
+
+  claim run_end_to_end(result, from.minute, until.minute)
+  claim every stretch in result { stretch.follows(schedule) }
+  claim every stretch in result {
+    from.minute <= stretch.during.from.minute and stretch.during.until.minute <= until.minute
+  }
 
   if from == until { [] } else { flatten(schedule, Span { from, until }) }
 }
