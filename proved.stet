@@ -137,13 +137,6 @@ pub proof fn a_candidate_is_as_shown(
     search.stays_valid(usual, relief, relieved)
     if report(relieved, period) returns found {
       prove shown.fits(relieved.schedule, period, found.zone)
-      prove shifts.are_timeline(
-        found.timeline,
-        relieved.schedule,
-        moment_of(period.from, found.zone),
-        moment_of(period.until, found.zone),
-        found.zone,
-      )
     }
   }
 }

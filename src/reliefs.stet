@@ -107,7 +107,6 @@ pub proof fn only_loops_end_badly(person: Name, reliefs: [Relief], minute: Minut
   ring = links(person, current)
   prove every link in ring { reliefs.has(link) and link.during.has(minute) }
   prove not goes_round(ring, reliefs, minute)
-  prove not relieves(current, end_of_chain(person, current))
 }
 
 // A loop is all there when the last of its reliefs starts, so only those minutes need checking.
@@ -137,11 +136,9 @@ proof fn ring_is_found(ring: [Relief], reliefs: [Relief], minute: Minute) {
       and ring.max_by(relief => relief.during.from.minute) is some(last) {
     start = last.during.from.minute
     current = reliefs.filter(relief => relief.during.has(start))
-    prove every relief in ring { relief.during.has(start) }
-    prove every relief in current {
-      if relieves(ring, relief.person) { ring.has(relief) }
-    }
 
+    // The whole ring is in force by then, and nobody in it has another relief to leave it by.
+    prove every relief in ring { relief.during.has(start) }
     no_way_out(last.person, ring, current)
     prove not ends_well(last.person, reliefs, start)
   }

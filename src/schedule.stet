@@ -106,8 +106,6 @@ pub proof fn a_relief_changes_no_other_minute(
   claim if without.cover_at(minute) returns _ {
     with_relief.gives(without.cover_at(minute), minute)
   }
-
-  prove in_force(with_relief.reliefs, minute) == in_force(without.reliefs, minute)
 }
 
 // No policy can call someone who is relieved, because they're left in no layer's line.

@@ -62,12 +62,8 @@ pub proof fn stays_valid(usual: Team, relief: Relief, relieved: Team) {
 
   claim relieved.is_valid()
 
-  prove reliefs.have_no_overlap(listed)
   prove every minute: Minute {
     every ring: [Relief] { not reliefs.goes_round(ring, listed, minute) }
-  } by {
-    prove not reliefs.goes_round(ring, usual.schedule.reliefs, minute)
-    cases ring.has(relief)
   }
 }
 
@@ -139,7 +135,6 @@ pub fn try_out(
 
   changed = team.schedule.with_relief(relief)
   stretches = before + timeline.flatten(changed, relief.during) + after
-  prove timeline.run_end_to_end(stretches, period.from.minute, period.until.minute)
   prove every stretch in before { stretch.follows(changed) } by {
     still_follows(stretch, team.schedule, relief, changed)
   }

@@ -83,6 +83,9 @@ pub proof fn only_one_timeline(
     if one.last() is some(a) and other.last() is some(b) {
       prove a.has(end - 1us) and b.has(end - 1us)
       prove a.cover == b.cover
+
+      // If one began sooner, it would have the moment before the other, when the cover was
+      // different.
       prove if a.from < b.from { a.has(b.from - 1us) }
       prove if b.from < a.from { b.has(a.from - 1us) }
       prove a == b
@@ -121,6 +124,8 @@ proof fn last_shift(
 
   if shifts.last() is some(last) and rest.last() is some(previous) {
     last_shift(rest, schedule, start, last.from, in_zone)
+
+    // So the cover just before the last shift is that of its neighbor, which differs.
     prove previous.has(last.from - 1us)
   }
 }

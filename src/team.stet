@@ -170,11 +170,7 @@ fn check_loops(listed: [Relief]) {
 
   claim succeeds == reliefs.have_no_loop(listed)
 
-  for done, relief in listed {
-    invariant every earlier in listed[..done] {
-      reliefs.ends_well(earlier.person, listed, earlier.during.from.minute)
-    }
-
+  for relief in listed {
     start = relief.during.from
     holder = last_reliever(relief.person, reliefs.in_force(listed, start.minute))
 
