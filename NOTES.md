@@ -14,6 +14,9 @@ None.
 8. Nobody is on call while they're relieved.
 9. A relief changes nothing outside its own stretch.
 10. Adding the relief for any listed candidate is accepted, and gives just the figures that were shown.
+11. Naming a last resort takes no place from anyone. Whoever is first or second without one has that
+    same place with one.
+12. While a layer applies, no place is left empty that the last resort is there to take.
 
 ## Other rules
 - An empty list of windows is refused in any layer, even one that's hidden or has ended. So is
@@ -33,7 +36,8 @@ None.
 - An absence beats a swap: someone who is swapped in while absent is skipped by the policy.
 - Overlapping swaps are made in the order that they're listed. Two between the same people are
   refused even in a chain, such as Ann with Bo, Bo with Cy, Ann with Bo.
-- Swaps are made first, then reliefs, and then the policy skips the absent.
+- Swaps are made first, then reliefs, then the policy skips the absent, and then the last resort
+  fills in.
 - A reliever takes every place that the relieved person has in every layer, and keeps their own. If
   the reliever is relieved too, the places pass along the chain, in whatever order it's listed.
 - If the reliever is absent, the policy treats those places as any absent person's. It never calls
@@ -44,8 +48,13 @@ None.
   even if it's only in an hour that the clocks skip. A candidate's figures are time that passes.
 - A search is refused if the report would be, or if any candidate's relief would make someone's pay
   too large to work out.
+- Rules 2 and 3 hold for the last resort too. One who is absent isn't called, so the gap or the
+  missing second stays. One who is already first has no second.
+- Swaps and reliefs pass the last resort's duty on in the same order, and along the same chains, as a
+  place in a layer. If it ends up with someone who is absent, nobody has it: it doesn't go back.
 - A minute can have a first and no second, and isn't uncovered. It never has a second alone.
-- Each gap says whether no layer applied, or everyone who could be called was absent.
+- Each gap says whether no layer applied, or everyone who could be called was absent, including any
+  last resort.
 - Standby is paid by the time that passes, so the night when the clocks go back pays an hour more.
 - Days run from midnight to midnight for pay. A holiday on a weekend is paid as a holiday only.
 - If the clocks go back across midnight after it has struck, the repeated time is paid as the new day.
