@@ -1,4 +1,5 @@
-// Chooses who is first and second on call, from the layers' lines and who is absent.
+// Chooses who is first and second on call, from the layers' lines, who is absent and any last
+// resort.
 import ./layers { Name }
 
 // Who stands in for an absent person.
@@ -102,6 +103,17 @@ pub fn choose(lines: [List<Name>], absent: [Name], policy: Policy) -> Cover {
   second =
     (planned_second + stand_ins).first_where(person => person != first and not absent.has(person))
   :covered(Crew { first, second })
+}
+
+// Gives the last resort the first place that the policy left empty. Time with no rotation is meant
+// to have nobody, and someone who is already first can't be their own backup.
+pub fn Cover.with_last_resort(take self, person: Name) -> Cover {
+  match self {
+    :uncovered(:all_absent) => :covered(Crew { first: person, second: none })
+    :covered(crew) if crew.second is none and crew.first != person =>
+      :covered(Crew { first: crew.first, second: person })
+    else => self
+  }
 }
 
 proof fn who_is_planned(order: [Name]) {

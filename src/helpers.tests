@@ -65,6 +65,14 @@ pub fn example_relieving(take reliefs: List<Relief>) -> Team {
   team
 }
 
+// The example team with Flo, who is in no layer, at the end of its people.
+pub fn example_with_last_resort(take last_resort: Name?) -> Team {
+  var team = Team.from_json(example)
+  team.people.push("Flo")
+  team.schedule.last_resort = last_resort
+  team
+}
+
 // On the example's Thursday, Cy's place passes to Dee, and for the afternoon on to Eve.
 pub const chain: List<Relief> = [
   relief("Dee", "Eve", "03-25 12:00", "03-25 18:00"),

@@ -13,6 +13,7 @@ pub data Schedule {
   reliefs: List<Relief> = [],
   absences: List<Absence> = [],
   when_absent: Policy,
+  last_resort: Name? = none,  // Fills in once the policy has called everyone that it can.
 }
 
 pub fn Schedule.with_relief(self, take relief: Relief) -> Schedule {
@@ -66,11 +67,16 @@ pub fn Schedule.cover_at(self, minute: Minute) -> Cover {
   claim if order.first() is some(head) and not @is_absent(head, minute) { result.first() == head }
 
   // Absences come last, so that someone who is brought in while absent is skipped like anyone else.
-  lines = changed(@lines_at(minute), @swaps_at(minute), in_force(@reliefs, minute))
+  (swaps_in_force, reliefs_in_force) = (@swaps_at(minute), in_force(@reliefs, minute))
+  lines = changed(@lines_at(minute), swaps_in_force, reliefs_in_force)
   absent = @absent_at(minute)
   prove lines.flat_map(line => line) == order by { joined_lines(self, lines, minute, lines.size) }
   prove every person in absent { @is_absent(person, minute) }
-  cover.choose(lines, absent, @when_absent)
+  by_policy = cover.choose(lines, absent, @when_absent)
+
+  named = @last_resort else return by_policy
+  on_duty = passed_on(named, swaps_in_force, reliefs_in_force)
+  if absent.has(on_duty) { by_policy } else { by_policy.with_last_resort(on_duty) }
 }
 
 // Says that this is the schedule's cover for the minute.
@@ -188,7 +194,12 @@ fn Schedule.absent_at(self, minute: Minute) -> List<Name> {
 }
 
 fn changed(lines: [List<Name>], swaps: [Swap], reliefs: [Relief]) -> List<List<Name>> {
-  lines.map(line => line.map(person => last_reliever(replacement(person, swaps), reliefs)))
+  lines.map(line => line.map(person => passed_on(person, swaps, reliefs)))
+}
+
+// Returns who has this person's duties, once the swaps and then the reliefs have been made.
+fn passed_on(person: Name, swaps: [Swap], reliefs: [Relief]) -> Name {
+  last_reliever(replacement(person, swaps), reliefs)
 }
 
 proof fn joined_lines(schedule: Schedule, lines: [List<Name>], minute: Minute, count: Int) {

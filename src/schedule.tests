@@ -85,3 +85,54 @@ test "places pass along a chain, even through someone who is absent" {
 test "the turns after a relief are the usual ones" {
   expect who(relieving([("Bo", "Ann")]), "2027-03-08 09:00") == "Bo/Cy"
 }
+
+// In the first week, Ann is first and Bo second. Guest is in no layer.
+fn resorting_to(take last_resort: Name, absent: [Name]) -> Schedule {
+  Schedule {
+    ..usual,
+    absences: absent.map(person => Absence { person, during: first_week }),
+    when_absent: :backup_only,
+    last_resort,
+  }
+}
+
+test "the last resort takes the first empty place, if there is one" {
+  expect who(resorting_to("Guest", []), "2027-03-02 12:00") == "Ann/Bo"
+  expect who(resorting_to("Guest", ["Bo"]), "2027-03-02 12:00") == "Ann/Guest"
+  expect who(resorting_to("Guest", ["Ann"]), "2027-03-02 12:00") == "Bo/Guest"
+  expect who(resorting_to("Guest", ["Ann", "Bo"]), "2027-03-02 12:00") == "Guest"
+}
+
+test "a last resort who is absent isn't called" {
+  expect who(resorting_to("Guest", ["Bo", "Guest"]), "2027-03-02 12:00") == "Ann"
+  expect who(resorting_to("Guest", ["Ann", "Bo", "Guest"]), "2027-03-02 12:00") == "all_absent"
+}
+
+test "a last resort who is already first isn't their own backup" {
+  expect who(resorting_to("Ann", ["Bo"]), "2027-03-02 12:00") == "Ann"
+  expect who(resorting_to("Bo", ["Ann"]), "2027-03-02 12:00") == "Bo"
+
+  var relieved = resorting_to("Guest", ["Bo"])
+  relieved.reliefs = [Relief { person: "Guest", by: "Ann", during: first_week }]
+  expect who(relieved, "2027-03-02 12:00") == "Ann"
+}
+
+test "the last resort's duty passes through swaps and then reliefs, even while they're absent" {
+  var schedule = resorting_to("Guest", ["Bo", "Guest"])
+  schedule.swaps = [Swap { between: ("Cy", "Guest"), during: first_week }]
+  expect who(schedule, "2027-03-02 12:00") == "Ann/Cy"
+
+  schedule.reliefs = relieving([("Dee", "Eve"), ("Cy", "Dee")]).reliefs
+  expect who(schedule, "2027-03-02 12:00") == "Ann/Eve"
+}
+
+test "a duty that's passed to someone absent doesn't go back to the last resort" {
+  var schedule = resorting_to("Guest", ["Ann", "Bo", "Cy"])
+  if each(true, false) {
+    schedule.swaps = [Swap { between: ("Guest", "Cy"), during: first_week }]
+  } else {
+    schedule.reliefs = [Relief { person: "Guest", by: "Cy", during: first_week }]
+  }
+
+  expect who(schedule, "2027-03-02 12:00") == "all_absent"
+}

@@ -69,7 +69,8 @@ pub spec fn names_only(schedule: Schedule, people: [Name]) -> Bool {
   })
     and (every swap in schedule.swaps { people.has(swap.between.0) and people.has(swap.between.1) })
     and (every relief in schedule.reliefs { people.has(relief.person) and people.has(relief.by) })
-    and every absence in schedule.absences { people.has(absence.person) }
+    and (every absence in schedule.absences { people.has(absence.person) })
+    and (if schedule.last_resort is some(person) { people.has(person) })
 }
 
 spec fn have_no_clash(swaps: [Swap]) -> Bool {
@@ -135,6 +136,8 @@ fn check_names(schedule: Schedule, listed: [Name]) {
   for index, absence in schedule.absences {
     check_name(absence.person, people, "absences[{index}]")
   }
+
+  if schedule.last_resort is some(person) { check_name(person, people, "last_resort") }
 }
 
 fn check_name(person: Name, people: Set<Name>, place: Str) {

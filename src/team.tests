@@ -35,6 +35,18 @@ test "a name has to be one of the people, wherever it's used" {
     == `"schedule.absences[1]": Di isn't one of the people`
 }
 
+test "a last resort is one of the people, or null for none" {
+  (value, why) = each(
+    (`"Ann"`, "accepted"),
+    ("null", "accepted"),
+    (`"Zed"`, `"schedule.last_resort": Zed isn't one of the people`),
+    (`"ann"`, `"schedule.last_resort": ann isn't one of the people`),
+    (`""`, `"schedule.last_resort": can't be blank`),
+  )
+
+  expect complaint(`"when_absent"`, `"last_resort": ` + value + `, "when_absent"`) == why
+}
+
 test "nobody is listed twice, however they're spelled" {
   expect complaint(`"Cy", "Dee"`, `"Cy", "cy", "Dee"`) == `"people": cy is listed twice`
 }
