@@ -67,28 +67,41 @@ while len(reliefs) < 2000:
     if not any(other["person"] == person and overlap(other["during"], during) for other in reliefs):
         reliefs.append({"person": person, "by": by, "during": during})
 
-report = run("--from", "2027-01-01", "--to", "2036-12-31")
-shifts = report["timeline"]
-starts = [moment(shift["from"]) for shift in shifts]
-ends = [moment(shift["until"]) for shift in shifts]
 
-assert starts + [END] == [START] + ends, "the timeline has a hole or an overlap"
-assert all(s["second"] is None or s["second"] != s["first"] for s in shifts), "own backup"
+def check(report):
+    shifts = report["timeline"]
+    starts = [moment(shift["from"]) for shift in shifts]
+    ends = [moment(shift["until"]) for shift in shifts]
 
-gaps = [(gap["from"], gap["until"]) for gap in report["uncovered"]]
-assert gaps and gaps == [(s["from"], s["until"]) for s in shifts if s["first"] is None]
+    assert starts + [END] == [START] + ends, "the timeline has a hole or an overlap"
+    assert all(s["second"] is None or s["second"] != s["first"] for s in shifts), "own backup"
 
-for away in absences + reliefs:
-    first = bisect.bisect_right(ends, moment(away["during"]["from"]))
-    last = bisect.bisect_left(starts, moment(away["during"]["until"]))
-    for shift in shifts[first:last]:
-        assert away["person"] not in (shift["first"], shift["second"]), (away, shift)
+    gaps = [(gap["from"], gap["until"]) for gap in report["uncovered"]]
+    assert gaps and gaps == [(s["from"], s["until"]) for s in shifts if s["first"] is None]
 
-minutes = dict.fromkeys(PEOPLE, 0)
-for shift, start, end in zip(shifts, starts, ends):
-    if shift["first"] is not None:
-        minutes[shift["first"]] += (end - start) // timedelta(minutes=1)
-assert {row["person"]: row["pay"] for row in report["people"]} == minutes
+    for away in absences + reliefs:
+        first = bisect.bisect_right(ends, moment(away["during"]["from"]))
+        last = bisect.bisect_left(starts, moment(away["during"]["until"]))
+        for shift in shifts[first:last]:
+            assert away["person"] not in (shift["first"], shift["second"]), (away, shift)
+
+    minutes = dict.fromkeys(PEOPLE, 0)
+    for shift, start, end in zip(shifts, starts, ends):
+        if shift["first"] is not None:
+            minutes[shift["first"]] += (end - start) // timedelta(minutes=1)
+    assert {row["person"]: row["pay"] for row in report["people"]} == minutes
+
+
+decade = ["--from", "2027-01-01", "--to", "2036-12-31"]
+without = run(*decade)
+check(without)
+
+# The last resort is in the layers, and has swaps, reliefs and absences like anyone else.
+team["schedule"]["last_resort"] = PEOPLE[30]
+named = run(*decade)
+check(named)
+assert len(named["uncovered"]) < len(without["uncovered"])
+del team["schedule"]["last_resort"]
 
 
 def seconds(some_shifts):

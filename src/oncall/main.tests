@@ -1,7 +1,9 @@
 // These tests run the real main on a simulated machine.
 import json
 import server/scenarios { CommandResult, run_command }
-import ../helpers { chain, example, example_relieving, example_with, relief, weekend_window }
+import ../helpers {
+  chain, example, example_relieving, example_with, example_with_last_resort, relief, weekend_window,
+}
 
 with scenarios
 
@@ -217,4 +219,53 @@ test "a search's three options come together, and give a stretch within the peri
     expect run_command(search_command("Cy", "03-23 09:01", "03-23 09:00")).exit_code == 2
     expect run_command(search_command("Cy", "03-23", "03-24")).exit_code == 2
   })
+}
+
+test "a search's figures take the last resort into account" {
+  with_team(example_with_last_resort("Flo"), () => {
+    expect run_command(search_command("Cy", "03-25 18:00", "03-26 09:00")) == CommandResult {
+      stdout: """
+        Candidates
+        Person  Uncovered  No second  Longest run  Hours first
+        Flo          0:00       6:00        15:00        21:00
+        Bo           0:00       6:00        15:00        30:00
+        Eve          0:00       6:00        15:00        30:00
+        Dee          0:00       6:00        35:00        65:00
+        Ann          0:00       6:00        63:00        78:00
+
+        """,
+    }
+  })
+}
+
+test "an unknown last resort exits with 1" {
+  command = each(
+    "team.json --from 2027-03-22 --to 2027-03-31",
+    search_command("Cy", "03-25 18:00", "03-26 09:00"),
+  )
+
+  with_team(example_with_last_resort("Zed"), () => {
+    expect run_command(command) == CommandResult {
+      exit_code: 1,
+      stderr: "oncall: \"schedule.last_resort\": Zed isn't one of the people\n",
+    }
+  })
+}
+
+test "a last resort that's null is the same as one that's left out" {
+  left_out = example_with(`"Cy", "Dee", "Eve"]`, `"Cy", "Dee", "Eve", "Flo"]`)
+  null = left_out.replace(`"when_absent"`, `"last_resort": null, "when_absent"`)
+  scenarios.run(
+    main,
+    autostart: false,
+    files: [("out.json", left_out), ("null.json", null)],
+    () => {
+      printed = run_command("null.json --from 2027-03-22 --to 2027-03-31")
+      expect printed == run_command("out.json --from 2027-03-22 --to 2027-03-31")
+      expect printed.stdout.contains(
+        "Sun 2027-03-28 12:00 BST  Sun 2027-03-28 18:00 BST  UNCOVERED"
+      )
+      expect printed.stdout.contains("Flo            0:00          0:00    0.00")
+    },
+  )
 }
