@@ -125,6 +125,7 @@ fn Draw.schedule(edit self, when_absent: Policy) -> Schedule {
 
   for _ in 0..@rng.below(7) { schedule.swaps.push(@swap(schedule.swaps)) }
   for _ in 0..@rng.below(7) { schedule.reliefs.push(@relief(schedule.reliefs)) }
+  if @rng.below(2) == 0 { schedule.last_resort = @person() }
 
   schedule
 }
@@ -177,33 +178,51 @@ fn queues(schedule: Schedule, now: Int) -> List<List<Name>> {
       handover += 60 * layer.turn.hours
     }
 
-    for swap in schedule.swaps.filter(swap => is_during(swap.during, now)) {
-      (a, b) = swap.between
-      queue = queue.map(name => if name == a { b } else if name == b { a } else { name })
-    }
-
-    reliefs = schedule.reliefs.filter(relief => is_during(relief.during, now))
-    while reliefs.first_where(relief => queue.has(relief.person)) is some(relief) {
-      queue = queue.map(name => if name == relief.person { relief.by } else { name })
-    }
-
-    found.push(queue)
+    found.push(renamed(queue, schedule, now))
   }
 
   found
 }
 
+fn renamed(take names: List<Name>, schedule: Schedule, now: Int) -> List<Name> {
+  var queue = names
+  for swap in schedule.swaps.filter(swap => is_during(swap.during, now)) {
+    (a, b) = swap.between
+    queue = queue.map(name => if name == a { b } else if name == b { a } else { name })
+  }
+
+  reliefs = schedule.reliefs.filter(relief => is_during(relief.during, now))
+  while reliefs.first_where(relief => queue.has(relief.person)) is some(relief) {
+    queue = queue.map(name => if name == relief.person { relief.by } else { name })
+  }
+
+  queue
+}
+
 // Returns the first and the second, as far as there are any.
 fn on_call(schedule: Schedule, now: Int) -> List<Name> {
   stack = queues(schedule, now)
-  var order = List<Name>(), present = copy people
-  for name in stack.flat_map(queue => queue) { _ = order.push_unique(name) }
+  var present = copy people
   for absence in schedule.absences {
     if is_during(absence.during, now) { present.retain(name => name != absence.person) }
   }
 
+  var called = called_by(schedule.when_absent, stack, present)
+  if schedule.last_resort is some(named) and not stack.is_empty() {
+    for name in renamed([named], schedule, now) {
+      if present.has(name) { _ = called.push_unique(name) }
+    }
+  }
+
+  copy called.first_items(2)
+}
+
+fn called_by(policy: Policy, stack: [List<Name>], present: [Name]) -> List<Name> {
+  var order = List<Name>()
+  for name in stack.flat_map(queue => queue) { _ = order.push_unique(name) }
+
   planned = order.first_items(2)
-  match schedule.when_absent {
+  match policy {
     :next_in_rotation => copy order.filter(name => present.has(name)).first_items(2)
     :backup_only => planned.filter(name => present.has(name))
     :layer_below => {
