@@ -158,17 +158,69 @@ pub proof fn nobody_is_left_idle(team: Team, period: Span, moment: Moment, perso
   }
 }
 
-// Whoever's turn it is goes first, and the backup is on call too, unless they're absent. Nobody is
-// called whom the policy may not call, and a gap blames the layers just when none of them applies.
+// The same goes for whoever has the last resort's duty, while a layer applies.
+pub proof fn the_last_resort_fills_in(team: Team, period: Span, moment: Moment, person: Name) {
+  claim if report(team, period) returns found {
+    minute = minute_at(moment, found.zone)
+    may_call =
+      team.schedule.is_last_resort(person, minute) and not team.schedule.order_at(minute).is_empty()
+    is_there = not is_away(person, moment, team.schedule, found.zone)
+    every shift in found.timeline {
+      if shift.has(moment) and may_call and is_there { shift.cover.has_no_room_for(person) }
+    }
+  }
+
+  if report(team, period) returns found {
+    absent_means_away(team.schedule, found, period, moment, person)
+  }
+}
+
+// Whoever is first or second without a last resort has that same place with one.
+pub proof fn a_last_resort_takes_no_place(
+  named: Team,
+  without: Team,
+  period: Span,
+  moment: Moment,
+  role: Role,
+) {
+  require without.schedule == Schedule { ..named.schedule, last_resort: none }
+  require without.zone == named.zone
+
+  claim if report(named, period) returns filled and report(without, period) returns usual {
+    every shift in filled.timeline {
+      every other in usual.timeline {
+        if shift.has(moment) and other.has(moment) and other.cover.holder(role) is some(person) {
+          shift.cover.holder(role) == person
+        }
+      }
+    }
+  }
+
+  if report(named, period) returns filled {
+    schedule.a_last_resort_only_fills_in(
+      named.schedule,
+      without.schedule,
+      minute_at(moment, filled.zone),
+      role,
+    )
+  }
+}
+
+// Whoever's turn it is goes first, and the backup is on call too, unless they're absent. Nobody but
+// the last resort is called whom the policy may not call, and a gap blames the layers just when
+// none of them applies.
 pub proof fn turns_are_kept(team: Team, period: Span, moment: Moment, person: Name) {
   claim if report(team, period) returns found {
-    order = team.schedule.order_at(minute_at(moment, found.zone))
+    minute = minute_at(moment, found.zone)
+    order = team.schedule.order_at(minute)
+    may_call = team.schedule.when_absent.may_call(person, order)
+      or team.schedule.is_last_resort(person, minute)
     is_there = not is_away(person, moment, team.schedule, found.zone)
     every shift in found.timeline {
       if shift.has(moment) {
         (if is_there and order.first() == person { shift.cover.first() == person })
           and (if is_there and is_planned(person, order) { shift.cover.calls(person) })
-          and (if shift.cover.calls(person) { team.schedule.when_absent.may_call(person, order) })
+          and (if shift.cover.calls(person) { may_call })
           and (shift.cover is :uncovered(:no_rotation)) == order.is_empty()
       }
     }
@@ -241,8 +293,8 @@ pub proof fn whoever_is_on_call_has_one_statement(team: Team, period: Span, pers
   if report(team, period) returns found
       and found.timeline.first_where(shift => shift.cover.calls(person)) is some(shift) {
     minute = minute_at(shift.from, found.zone)
-    prove team.schedule.order_at(minute).has(person)
-    order_has_only_the_people(team, minute)
+    prove team.schedule.order_at(minute).has(person) or team.schedule.is_last_resort(person, minute)
+    only_the_people_have_duties(team, minute)
     prove every i, statement in found.statements { statement.person == team.people[i] }
 
     one_statement_each(found.statements, person)
@@ -250,10 +302,13 @@ pub proof fn whoever_is_on_call_has_one_statement(team: Team, period: Span, pers
   }
 }
 
-proof fn order_has_only_the_people(team: Team, minute: Minute) {
+proof fn only_the_people_have_duties(team: Team, minute: Minute) {
   require names_only(team.schedule, team.people)
 
   claim every person in team.schedule.order_at(minute) { team.people.has(person) }
+  claim every person: Name {
+    if team.schedule.is_last_resort(person, minute) { team.people.has(person) }
+  }
 }
 
 proof fn one_statement_each(statements: [Statement], person: Name) {

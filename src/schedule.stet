@@ -1,5 +1,5 @@
 // The layers and the one-off changes to them, and who that puts on call in any one minute.
-import ./cover { Cover, Policy, is_planned }
+import ./cover { Cover, Policy, Role, is_planned }
 import ./layers { Layer, Name }
 import ./reliefs { Relief, end_of_chain, in_force, last_reliever }
 import ./swaps { Swap, holder_after, replacement }
@@ -38,6 +38,15 @@ spec fn Schedule.changed_line(self, layer: Layer, minute: Minute) -> [Name] {
     .map(person => end_of_chain(holder_after(person, swaps_in_force), reliefs_in_force))
 }
 
+// Says that the person has the last resort's duty, once the swaps and then the reliefs have been
+// made.
+pub spec fn Schedule.is_last_resort(self, person: Name, minute: Minute) -> Bool {
+  swaps_in_force = @swaps.filter(swap => swap.during.has(minute))
+  reliefs_in_force = @reliefs.filter(relief => relief.during.has(minute))
+  @last_resort is some(named)
+    and person == end_of_chain(holder_after(named, swaps_in_force), reliefs_in_force)
+}
+
 pub spec fn Schedule.is_absent(self, person: Name, minute: Minute) -> Bool {
   any absence in @absences { absence.person == person and absence.during.has(minute) }
 }
@@ -50,7 +59,9 @@ pub fn Schedule.cover_at(self, minute: Minute) -> Cover {
   }
 
   claim every person: Name {
-    if result.calls(person) { @when_absent.may_call(person, order) }
+    if result.calls(person) {
+      @when_absent.may_call(person, order) or @is_last_resort(person, minute)
+    }
   }
 
   claim (result is :uncovered(:no_rotation)) == order.is_empty()
@@ -65,6 +76,12 @@ pub fn Schedule.cover_at(self, minute: Minute) -> Cover {
   }
 
   claim if order.first() is some(head) and not @is_absent(head, minute) { result.first() == head }
+
+  claim every person: Name {
+    if @is_last_resort(person, minute) and not @is_absent(person, minute) and not order.is_empty() {
+      result.has_no_room_for(person)
+    }
+  }
 
   // Absences come last, so that someone who is brought in while absent is skipped like anyone else.
   (swaps_in_force, reliefs_in_force) = (@swaps_at(minute), in_force(@reliefs, minute))
@@ -114,12 +131,30 @@ pub proof fn a_relief_changes_no_other_minute(
   }
 }
 
-// No policy can call someone who is relieved, because they're left in no layer's line.
+// Naming a last resort only fills empty places, and only with whoever has that duty.
+pub proof fn a_last_resort_only_fills_in(
+  named: Schedule,
+  without: Schedule,
+  minute: Minute,
+  role: Role,
+) {
+  require without == Schedule { ..named, last_resort: none }
+
+  spec usual = without.cover_at(minute).holder(role)
+  spec holder = named.cover_at(minute).holder(role)
+
+  claim holder == usual
+    or (usual is none and holder is some(person) and named.is_last_resort(person, minute))
+}
+
+// Someone who is relieved can't be called, because they're left in no layer's line, and don't have
+// the last resort's duty.
 pub proof fn the_relieved_are_in_no_line(schedule: Schedule, relief: Relief, minute: Minute) {
   require reliefs.have_no_loop(schedule.reliefs)
   require schedule.reliefs.has(relief) and relief.during.has(minute)
 
   claim not schedule.order_at(minute).has(relief.person)
+  claim not schedule.is_last_resort(relief.person, minute)
 
   prove every person: Name {
     end_of_chain(person, schedule.reliefs.filter(other => other.during.has(minute)))

@@ -116,6 +116,10 @@ fn check_names(schedule: Schedule, listed: [Name]) {
 
   people = Set.of(listed)
   for index, layer in schedule.layers {
+    invariant every earlier in schedule.layers[..index] {
+      every person in earlier.people { listed.has(person) }
+    }
+
     for person in layer.people { check_name(person, people, "layers[{index}]") }
   }
 
@@ -129,6 +133,10 @@ fn check_names(schedule: Schedule, listed: [Name]) {
   }
 
   for index, relief in schedule.reliefs {
+    invariant every earlier in schedule.reliefs[..index] {
+      listed.has(earlier.person) and listed.has(earlier.by)
+    }
+
     check_name(relief.person, people, "reliefs[{index}]")
     check_name(relief.by, people, "reliefs[{index}]")
   }
