@@ -178,6 +178,7 @@ pub fn Schedule.next_change(self, now: Minute) -> Int {
   for relief in @reliefs { next = min(next, relief.during.next_change(now)) }
   for absence in @absences { next = min(next, absence.during.next_change(now)) }
 
+  // Nothing starts or ends before `next`, so each thing that the cover is made from stays the same.
   prove every layer in @layers { next <= layer.next_change(now) }
   prove every swap in @swaps { next <= swap.during.next_change(now) }
   prove every later: Minute {

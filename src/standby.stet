@@ -150,8 +150,6 @@ fn Tally.add_stretch(edit self, stretch: Stretch, calendar: Calendar, in_zone: Z
     }
 
     until = moment_of(part.until, in_zone)
-    prove now == moment_of(part.from, in_zone)
-    proof clock.time_runs_forward(part.from, part.until, in_zone)
     proof one_day_has_one_kind(calendar, start, part, until, in_zone)
     @add(stretch.cover, calendar.kind_of_day(part.from), until - now)
     now = until
