@@ -26,6 +26,7 @@ team's wall clock. A stretch includes its `from` and stops just before its `unti
 | `schedule.reliefs` | Optional. A `person` is relieved `by` someone else `during` a stretch. |
 | `schedule.absences` | Optional. A `person` can't be called `during` a stretch. |
 | `schedule.when_absent` | One of the policies below. |
+| `schedule.last_resort` | Optional. One of `people`, who fills in when the policy runs out. Left out or `null`, there's none. |
 | `pay.first`, `pay.second` | Hourly rates for a `weekday`, a `weekend` day and a `holiday`. |
 | `pay.holidays` | Optional dates. |
 | `pay.weekend_days` | Optional, and `["Sat", "Sun"]` if it's left out. |
@@ -40,7 +41,21 @@ If one of them is absent:
 |-|-|
 | `next_in_rotation` | Everyone behind them moves up. If that layer runs out, the layers below are called. |
 | `layer_below` | The next person in the layers below fills the empty place, or else the next in the top layer. If that's the backup, they move up, and their place is filled the same way. |
-| `backup_only` | The backup steps up, and nobody else is called in. |
+| `backup_only` | The backup steps up, and nobody else in the layers is called in. |
+
+Under every policy, a **last resort** fills in once the policy has called everyone that it can. Name
+one in the schedule, as in `"last_resort": "Flo"`. They may be in any layer or in none.
+
+| The policy leaves | With a last resort |
+|-|-|
+| A first and a second | Nothing changes. |
+| A first and no second | The last resort is second, unless they're already first. |
+| Nobody, since all are absent | The last resort is first, with no second. |
+| Nobody, since no layer applies | The time stays uncovered. |
+
+A last resort who is absent isn't called, so there can still be gaps. A swap or a relief passes the
+duty on, just as it does a place in a layer. The time counts like any other toward pay, holiday
+shares and the figures of `--relieve`.
 
 Three things take a little care:
 
@@ -62,9 +77,9 @@ Three things take a little care:
       {"person": "Cy", "by": "Ann", "during": {"from": "2027-03-25 18:00", "until": "2027-03-26 09:00"}}
     ]
 
-Swaps are made first, then reliefs, and then the policy skips the absent. So to choose the stand-in
-for someone's leave, write both an absence and a relief. NOTES.md has the rules for chains of reliefs
-and absent relievers, and says which reliefs are refused.
+Swaps are made first, then reliefs, then the policy skips the absent, and then any last resort fills
+in. So to choose the stand-in for someone's leave, write both an absence and a relief. NOTES.md has
+the rules for chains of reliefs and absent relievers, and says which reliefs are refused.
 
 ## Finding someone to relieve a person
 
@@ -92,7 +107,8 @@ the stretch lies within the period.
 ## The library
 `oncall.report` takes a `Team`, which can be read from JSON or built in code, and any span of time.
 It touches no file and no clock. Add it to a Stet project with `stet add DIR ops/oncall`, where DIR
-is this folder. [oncall.stet](oncall.stet) lists the types that it exports.
+is this folder. [oncall.stet](oncall.stet) lists the types that it exports. To name a last
+resort in code, write `team.schedule.last_resort = "Flo"`.
 
 ```stet
 import ops/oncall { Relief, Span, Team }
@@ -134,7 +150,11 @@ src/cover.stet.
 - Whoever's turn it is in the top layer that applies, after any swaps and reliefs, is first unless
   they're absent. The next different person is on call too unless they're absent.
 - Under each policy, there's no gap, and no first without a second, while someone else whom the
-  policy may call is there. Nobody is called whom it may not call.
+  policy may call is there. Nobody is called whom it may not call, apart from whoever has the last
+  resort's duty after any swaps and reliefs.
+- While a layer applies and the person with that duty isn't absent, there's no gap, and there's a
+  second unless that person is first. Time when no layer applies stays uncovered.
+- Whoever is first or second without a last resort has that same place with one.
 - Each of `people` has one statement, and nobody else is ever on call. A statement's time is just
   that person's time in the timeline, for each role and kind of day. Their pay is that time at the
   team's rates, rounded to the nearest cent.
@@ -167,9 +187,9 @@ out.
 Besides examples, whole reports on generated teams are compared with a slow model, to the minute, and
 searches to the half hour. It runs across eleven clock changes in ten zones, including those at
 midnight and one that skips a day, with any weekend days, with several swaps between the same two
-people, and with chains and loops of reliefs. A script checks the built program's JSON over ten busy
-years, and a year's search against the report with each relief added. Another,
-slow/another_project.sh, uses the library from a new project, and is run by hand.
+people, with chains and loops of reliefs, and with and without a last resort. A script checks the
+built program's JSON over ten busy years, and a year's search against the report with each relief
+added. Another, slow/another_project.sh, uses the library from a new project, and is run by hand.
 
 ## What's checked as it runs
 A caller's code panics if it builds a value that breaks its type's rule, such as a `Span` that ends

@@ -50,6 +50,11 @@ fn main() {
   var relieved = Team.from_json(example)
   night = Span { from: at("2027-03-25 18:00"), until: at("2027-03-26 09:00") }
   if relieve_cy(edit relieved, night, night) { Console.print(pay_slips(relieved)) }
+
+  var team = Team.from_json(example)
+  team.people.push("Flo")
+  team.schedule.last_resort = "Flo"
+  Console.print(pay_slips(team))
 }
 STET
 
@@ -59,4 +64,5 @@ Ann 237.00, Bo 72.75, Cy 234.00, Dee 159.75, Eve 79.50
 Ann 240.00
 "schedule.layers[0]": Ann isn't one of the people
 Ann 279.75, Bo 87.00, Cy 177.00, Dee 159.75, Eve 79.50
+Ann 237.00, Bo 72.75, Cy 234.00, Dee 159.75, Eve 79.50, Flo 48.75
 TEXT
