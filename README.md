@@ -134,8 +134,8 @@ is worked out again for each candidate. The slowest that was tried took 49 secon
 for a stretch of a whole year that had 8,770 swaps, reliefs and absences.
 
 ## What's proved
-These hold of the report that `oncall.report` returns, in real time, for any team, period and zone.
-The claims are on that function and `oncall.candidates`, in proved.stet, and on `Crew` in
+These hold of what `oncall.report` and `oncall.candidates` return, for any team, period and zone, even
+when the clocks change. The claims are on those two functions, in proved.stet, and on `Crew` in
 src/cover.stet.
 
 - Every moment of the period has exactly one first responder or is in exactly one uncovered stretch,
@@ -147,37 +147,44 @@ src/cover.stet.
 - Nobody is on call at any moment when they're relieved.
 - Taking a swap or a relief away changes nobody's place at any moment outside it.
 - A layer that has a list of windows applies only while one of them is open.
-- Whoever's turn it is in the top layer that applies, after any swaps and reliefs, is first unless
-  they're absent. The next different person is on call too unless they're absent.
-- Under each policy, there's no gap, and no first without a second, while someone else whom the
-  policy may call is there. Nobody is called whom it may not call, apart from whoever has the last
-  resort's duty after any swaps and reliefs.
-- While a layer applies and the person with that duty isn't absent, there's no gap, and there's a
-  second unless that person is first. Time when no layer applies stays uncovered.
+- Time when no layer applies is uncovered, even with a last resort.
+- Whoever's turn it is in the top layer that applies is first, unless they're absent. Their backup,
+  the next different person in line, is on call too unless absent.
+- Only the last resort and those whom the policy may call are ever on call. `backup_only` may call the
+  person whose turn it is and their backup. The other policies may call anyone in a layer that applies.
+- While a layer applies, neither place is left empty if one of those people could take it, which means
+  that they're neither absent nor already first.
 - Whoever is first or second without a last resort has that same place with one.
-- Each of `people` has one statement, and nobody else is ever on call. A statement's time is just
-  that person's time in the timeline, for each role and kind of day. Their pay is that time at the
-  team's rates, rounded to the nearest cent.
+- Each of `people` has one pay statement, and nobody else is ever on call. A statement's time is just
+  that person's time in the timeline, as first and as second, on each kind of day. Their pay is that
+  time at the team's rates, rounded to the nearest cent.
 - A team is refused if it has an unknown name or zone, a person twice, overlapping swaps between the
   same two people, overlapping reliefs of one person, or reliefs that form a loop at any minute. Any
-  other is accepted, if the period is within the calendar and no rate is over ten million an hour.
-- Nobody whom `oncall.candidates` lists is absent or relieved during the stretch. Adding their relief
-  is accepted, under the same limit on rates. The figures that were shown are those that are read
-  from the timeline of that team's report.
+  other team, once it's been read, gets its report if the period is within the years 0 to 9999 and no
+  rate is over ten million an hour.
+- No listed candidate is absent or relieved during the stretch. If you add a candidate's relief, the
+  team is accepted, under the same limit on rates, and its timeline gives the figures that were shown.
 
-In all of these, a wall-clock time means the first moment at which the zone's clocks show that time
-or a later one. So an absence that ends during a repeated hour is over for all of the second pass.
+In all of these:
+
+- A turn, a place in a layer or the last resort's duty belongs to whoever has it after any swaps and
+  reliefs.
+- A person is one entry in `people`. If someone is listed under two spellings that are both accepted,
+  such as `O'Neil` and `O’Neil`, they can be their own backup, or be on call while absent.
+- A wall-clock time means the first moment at which the zone's clocks show that time or a later one.
+  So an absence that ends during a repeated hour is over for all of the second pass.
 
 The proofs start from a `Team` and stop at a `Report` or a list of candidates. They take the
-built-in zone rules, and the claims of Stet's own libraries, as given. Every call comes to an end, and
-no index, overflow or range check in this project can fail. The one explicit panic, below, isn't ruled
-out.
+built-in zone rules, and the claims of Stet's own libraries, as given. Both functions always come to an
+end, and no index, overflow or range check in this project can fail. The one explicit panic, below,
+isn't ruled out.
 
 ## What's only tested
-- Which stand-in a policy picks when it has several, and which place each of the two then has.
+- When the person whose turn it is or their backup is absent, which stand-in the policy picks, and
+  whether a stand-in or the backup goes first. That choice affects pay.
 - That the order of the list of reliefs doesn't matter, and which relief a refusal names.
 - That a search lists everyone who is free, in the right order, and when it's refused.
-- Reading a candidate's four figures from a timeline.
+- That a candidate's four figures are added up correctly from the timeline.
 - Which spellings of a name count as the same person.
 - Holiday shares.
 - Reading the team's file, which includes refusing an empty list of windows.
