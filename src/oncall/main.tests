@@ -269,3 +269,37 @@ test "a last resort that's null is the same as one that's left out" {
     },
   )
 }
+
+test "a zone such as EST or GMT exits with 1, in any season and in a search" {
+  name = each("EST", "MST", "GMT", "GMT0", "Etc/GMT", "Etc/GMT+2", "Etc/GMT-14")
+  command = each(
+    "team.json --from 2027-03-28 --to 2027-03-28",
+    "team.json --from 2027-01-12 --to 2027-01-12",
+    search_command("Cy", "03-25 18:00", "03-26 09:00"),
+  )
+
+  with_team(Team { ..Team.from_json(example), zone: name }, () => {
+    expect run_command(command) == CommandResult {
+      exit_code: 1,
+      stderr: "oncall: \"zone\": {name} may not match your clocks, so name a place, such as Europe/London\n",
+    }
+  })
+}
+
+test "other zones are accepted, with or without summer time" {
+  (name, from, until) = each(
+    ("America/New_York", 16, 22),
+    ("EST5EDT", 16, 22),
+    ("UTC", 12, 18),
+    ("Etc/UTC", 12, 18),
+    ("Africa/Abidjan", 12, 18),
+    ("CET", 10, 16),
+    ("America/Panama", 17, 23),
+  )
+
+  with_team(Team { ..Team.from_json(example), zone: name }, () => {
+    report = json.parse(run_command("team.json --from 2027-03-28 --to 2027-03-28 --json").stdout)
+    expect report.at("uncovered").json()
+      == "[\{\"from\":\"2027-03-28T{from}:00:00.000Z\",\"until\":\"2027-03-28T{until}:00:00.000Z\",\"reason\":\"all_absent\"}]"
+  })
+}
