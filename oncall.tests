@@ -1,7 +1,8 @@
 import json
+import tzdata
 import ./src/helpers {
-  chain, describe, example, example_relieving, example_with, example_with_last_resort, relief, span,
-  wall_time, weekend_window, weekly,
+  at, chain, describe, example, example_relieving, example_with, example_with_last_resort, relief,
+  span, wall_time, weekend_window, weekly,
 }
 
 const easter = span("2027-03-26 00:00", "2027-03-30 00:00")
@@ -343,4 +344,47 @@ test "the last resort backs up a rotation of one, and has that share of the holi
   expect pay_slips(found)
     == ["Ann 120.00", "Bo 0.00", "Cy 0.00", "Dee 0.00", "Eve 0.00", "Flo 30.00"]
   expect found.statements[5].holiday_share == HolidayShare { first: 0.0, second: 100.0 }
+}
+
+// Returns the clocks that a team's report goes by, or none if that zone is refused.
+fn clocks_of(name: Str) -> Zone? {
+  found = report(Team { ..Team.from_json(example), zone: name }, easter) catch _ { return none }
+  found.zone
+}
+
+const january = Moment.from_seconds(60 * at("2027-01-15 12:00"))
+const july = Moment.from_seconds(60 * at("2027-07-15 12:00"))
+
+test "a team that writes what its own time is called gets its own clocks all year, or is refused" {
+  var misled = List<Text>()
+  for place in tzdata.names() {
+    real = tzdata.load(place) else panic("it has a zone")
+    for called in [january, july].map(day => real.offset_at(day).name) {
+      used = clocks_of(called) else continue
+      if [january, july].any(day => used.offset_at(day).seconds != real.offset_at(day).seconds) {
+        _ = misled.push_unique("{called} in {place}")
+      }
+    }
+  }
+
+  // The owner's rule accepts these three names, though they're wrong in these places. See NOTES.md.
+  expect misled == [
+    "CET in Africa/Algiers",
+    "EET in Africa/Tripoli",
+    "CET in Africa/Tunis",
+    "HST in America/Adak",
+    "HST in America/Atka",
+    "EET in Europe/Kaliningrad",
+    "EET in Libya",
+    "HST in US/Aleutian",
+  ]
+}
+
+test "a zone whose name ends in signed hours is that far ahead of UTC, or is refused" {
+  for name in tzdata.names() {
+    sign = name.find_in(ascii_set("+-")) else continue
+    hours = name[sign..].to_int() else continue
+    used = clocks_of(name)?.offset_at(january).seconds
+    expect used is none or used == hours * 3600
+  }
 }
