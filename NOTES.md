@@ -1,7 +1,10 @@
 # Notes
 
 ## Open questions
-None.
+- Should more zones be refused? `Greenwich` and `Etc/Greenwich` are `GMT` by another name, so they're an
+  hour late in London's summer, as `HST` is in the Aleutians'. `CET` in Algiers or Tunis, and `EET` in
+  Tripoli or Kaliningrad, add a summer time that those places don't have. All are accepted, since the
+  owner's rule refuses only `EST`, `MST` and names with `GMT`.
 
 ## Rules that always hold
 1. Every minute has exactly one first responder, or is reported as uncovered.

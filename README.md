@@ -19,7 +19,7 @@ team's wall clock. A stretch includes its `from` and stops just before its `unti
 
 | Field | Meaning |
 |-|-|
-| `zone` | The team's time zone, such as `Europe/London`. |
+| `zone` | The team's time zone, such as `Europe/London`. Some are refused: see below. |
 | `people` | Everyone who is named anywhere else, spelled the same way. |
 | `schedule.layers` | The rotations, from the top down. In each, `people` take turns of length `turn` (`12h`, `3d`, `1w`) from the handover at `starts`. Optionally it applies `only` in some weekly windows, or `ends`. |
 | `schedule.swaps` | Optional. The two people `between` trade places `during` a stretch. |
@@ -30,6 +30,12 @@ team's wall clock. A stretch includes its `from` and stops just before its `unti
 | `pay.first`, `pay.second` | Hourly rates for a `weekday`, a `weekend` day and a `holiday`. |
 | `pay.holidays` | Optional dates. |
 | `pay.weekend_days` | Optional, and `["Sat", "Sun"]` if it's left out. |
+
+Name a place as the zone. `EST`, `MST` and every zone with `GMT` in its name are refused, whatever the
+period, because they can put people on call during their absence. `EST`, `MST` and `GMT` have no
+summer time, so every summer handover in New York, Denver or London would be an hour late, and
+`Etc/GMT+2` is two hours behind UTC, not ahead. For clocks that never change, write `UTC` or a place
+that keeps them, such as `America/Panama` or `America/Phoenix`.
 
 Leave `only` out for a layer that applies all week. `"only": []` could mean never or always, so it's
 refused, in old files too. To stop using a layer, delete it or give it an `ends`.
@@ -158,10 +164,10 @@ src/cover.stet.
 - Each of `people` has one pay statement, and nobody else is ever on call. A statement's time is just
   that person's time in the timeline, as first and as second, on each kind of day. Their pay is that
   time at the team's rates, rounded to the nearest cent.
-- A team is refused if it has an unknown name or zone, a person twice, overlapping swaps between the
-  same two people, overlapping reliefs of one person, or reliefs that form a loop at any minute. Any
-  other team, once it's been read, gets its report if the period is within the years 0 to 9999 and no
-  rate is over ten million an hour.
+- A team is refused if it has an unknown name or zone, the zone `EST` or `MST` or one with `GMT` in its
+  name, a person twice, overlapping swaps between the same two people, overlapping reliefs of one
+  person, or reliefs that form a loop at any minute. Any other team, once it's been read, gets its
+  report if the period is within the years 0 to 9999 and no rate is over ten million an hour.
 - No listed candidate is absent or relieved during the stretch. If you add a candidate's relief, the
   team is accepted, under the same limit on rates, and its timeline gives the figures that were shown.
 

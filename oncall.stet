@@ -178,7 +178,9 @@ pub fn report(team: Team, period: Span) -> Report fails Problem | OutsideCalenda
 
   // A mistaken team is refused, and a sound one gets its report.
   claim if succeeds { team.is_valid() }
+  claim if succeeds { not team.has_misleading_zone() }
   claim if team.is_valid()
+      and not team.has_misleading_zone()
       and team.pay.is_modest()
       and tzdata.load(team.zone) is some(named)
       and time.min_millis <= moment_of(period.from, named).ms()

@@ -388,3 +388,15 @@ test "a zone whose name ends in signed hours is that far ahead of UTC, or is ref
     expect used is none or used == hours * 3600
   }
 }
+
+test "a report or a search is refused for EST, MST and the zones with GMT, and for no other" {
+  for name in tzdata.names() {
+    moved = Team { ..Team.from_json(example), zone: name }
+    if name is "EST" | "MST" or name.starts_with("GMT") or name.starts_with("Etc/GMT") {
+      expect report(moved, easter) fails Problem.misleading_zone(name)
+      expect candidates(moved, easter, "Dee", sunday_afternoon) fails Problem.misleading_zone(name)
+    } else {
+      expect report(moved, easter).zone.name() == name
+    }
+  }
+}

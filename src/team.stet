@@ -21,6 +21,7 @@ pub Team is Json
 
 pub type Problem =
   | unknown_zone(Text)
+  | misleading_zone(Text)
   | listed_twice(Name)
   | unknown_person(name: Name, place: Text)
   | swaps_cancel_out(earlier: Size, later: Size)
@@ -31,6 +32,8 @@ Problem is Shown {
   fn text(self) -> Text {
     match self {
       :unknown_zone(name) => "\"zone\": {name} isn't a time zone, such as Europe/London"
+      :misleading_zone(name) =>
+        "\"zone\": {name} may not match your clocks, so name a place, such as Europe/London"
       :listed_twice(name) => "\"people\": {name} is listed twice"
       :unknown_person(name, place) => "\"schedule.{place}\": {name} isn't one of the people"
       :swaps_cancel_out(earlier, later) => "\"schedule.swaps[{later}]\": overlaps swaps[{earlier}] between the same two people, and would undo it"
@@ -45,8 +48,16 @@ Problem is Shown {
 // Refuses unknown fields, since a misspelled "absences" would put absent people on call.
 pub fn Team.from_json(source: [u8]) -> Team fails json.Error { json.decode_strict<Team>(source) }
 
+// EST, MST and GMT have no summer time, unlike New York, Denver and London, and Etc/GMT+2 is two
+// hours behind UTC.
+pub fn Team.has_misleading_zone(self) -> Bool {
+  @zone == "EST" or @zone == "MST" or @zone.contains("GMT")
+}
+
 pub fn Team.time_zone(self) -> Zone fails Problem {
-  tzdata.load(@zone) else fail Problem.unknown_zone(@zone)
+  named = tzdata.load(@zone) else fail Problem.unknown_zone(@zone)
+  if @has_misleading_zone() { fail Problem.misleading_zone(@zone) }
+  named
 }
 
 pub spec fn Team.is_valid(self) -> Bool {
