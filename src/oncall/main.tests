@@ -303,3 +303,31 @@ test "other zones are accepted, with or without summer time" {
       == "[\{\"from\":\"2027-03-28T{from}:00:00.000Z\",\"until\":\"2027-03-28T{until}:00:00.000Z\",\"reason\":\"all_absent\"}]"
   })
 }
+
+// Runs the example's Thursday, when Cy is first and Ann is second, with other names for those two.
+fn with_names(for_cy: Str, for_ann: Str, check: fn(CommandResult)) {
+  renamed = example.replace("Cy", for_cy).replace("Ann", for_ann)
+  scenarios.run(main, autostart: false, files: [("team.json", renamed)], () => {
+    check(run_command("team.json --from 2027-03-25 --to 2027-03-25"))
+  })
+}
+
+test "a Turkish or Greek name and its capitals exit with 1" {
+  (one, other) =
+    each(("Işık", "IŞIK"), ("Ali", "ALİ"), ("İpek", "ipek"), ("Νίκος", "ΝΙΚΟΣ"), ("Ελένη", "ΕΛΕΝΗ"))
+
+  with_names(one, other, ended => {
+    expect ended
+      == CommandResult { exit_code: 1, stderr: "oncall: \"people\": {other} is listed twice\n" }
+  })
+}
+
+test "names that are only alike are two people, and are printed as they were written" {
+  (one, other) = each(("Zoë", "Zoe"), ("Gül", "Gul"), ("Νίκος", "Νίκη"), ("O'Neil", "O’Neil"))
+  with_names(one, other, ended => {
+    rows = ended.stdout.lines().map(line => line.words().list().join(" "))
+    expect ended.exit_code == 0
+    expect rows[2] == "Thu 2027-03-25 00:00 GMT Fri 2027-03-26 00:00 GMT {one} {other}"
+    expect rows.has("{one} 24:00 0:00 48.00") and rows.has("{other} 0:00 24:00 12.00")
+  })
+}
