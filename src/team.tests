@@ -87,6 +87,66 @@ test "two names are one person just when they read the same" (seed: Int) {
   }
 }
 
+fn are_one_person(one: Name, other: Name) -> Bool {
+  check_people([one, other]) catch _ { return true }
+  false
+}
+
+fn turkish_capitals(name: Str) -> Text { unicode.upper(name.replace("i", "İ")) }
+
+fn turkish_lower_case(name: Str) -> Text { unicode.lower(name.replace("I", "ı").replace("İ", "i")) }
+
+test "no change of case makes a second person, in any alphabet" {
+  for code in 0..0x2_0000 {  // No letter beyond these has a case.
+    letter = Char.of(u32(code)) else continue
+    if unicode.upper("{letter}") == unicode.lower("{letter}") { continue }
+
+    name: Name = "{letter}"
+    for typed in [unicode.nfc(name), unicode.nfd(name)] {
+      for other in [
+        unicode.upper(typed),
+        unicode.lower(typed),
+        turkish_capitals(typed),
+        turkish_lower_case(typed),
+      ] {
+        expect (name, other, are_one_person(name, other)) == (name, other, true)
+      }
+    }
+  }
+}
+
+// None, the acute, the diaeresis, those two together, and those of older Greek.
+const accents: List<Text> = [
+  "",
+  "\u{301}",
+  "\u{308}",
+  "\u{308}\u{301}",
+  "\u{300}",
+  "\u{313}",
+  "\u{314}\u{342}",
+]
+
+test "an accent tells names apart unless it's on a Greek letter, however it's typed" {
+  (letters, is_greek) = each(("αεηιουωρΑΕΗΙΟΥΩΡ", true), ("aeiıİIouеиі", false))
+  (accent, other_accent) = (each(accents), each(accents))
+  for letter in letters.chars {
+    // The letter's neighbors are from two alphabets, and make no difference.
+    one = unicode.nfc("Ω{letter}{accent}n")
+    expect are_one_person(one, "Ω{letter}{other_accent}n") == (is_greek or accent == other_accent)
+  }
+}
+
+test "a dot tells names apart unless it's the one of an i" {
+  expect are_one_person("Ali", each("Alı", "ALI\u{307}", "Ali\u{307}", "ALİ\u{307}"))
+  expect are_one_person("Thị", "THİ\u{323}")
+  expect not are_one_person("Thị", "Thi") and not are_one_person("Miż", "Miz")
+  expect not are_one_person("Alí", "Alí\u{307}")
+}
+
+test "an iota under a Greek letter is a letter too, as in its capitals" {
+  expect are_one_person("Ἡρῴδης", "ΗΡΩΙΔΗΣ") and not are_one_person("Ἡρῴδης", "Ηρώδης")
+}
+
 test "a name that shows nothing is refused" (seed: Int) {
   var rng = random.new(seed)
   expect Name.of(disguised("", edit rng)) is none
