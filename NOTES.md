@@ -20,6 +20,7 @@
 11. Naming a last resort takes no place from anyone. Whoever is first or second without one has that
     same place with one.
 12. While a layer applies, no place is left empty that the last resort is there to take.
+13. No two of `people` differ only in case, in spacing or in what can't be seen.
 
 ## Other rules
 - An empty list of windows is refused in any layer, even one that's hidden or has ended. So is
@@ -69,7 +70,11 @@
 - Everyone in `people` gets a statement, even if it's for nothing.
 - Unknown fields, unknown names and names that show nothing are refused. So are two people whose
   names differ only in case, in the kind or number of spaces around their words, or in invisible
-  characters. Letters that look alike but are from different alphabets count as different.
+  characters. Names that only look alike, as with letters from different alphabets, are different.
+- For that check, `i`, `ı`, `I` and `İ` are one letter, and accents on Greek letters don't count, however
+  they're typed. That includes a diaeresis or a breathing, but an iota under a letter counts as an
+  iota after it. Other accents tell names apart.
+- Outside `people`, a name has to be spelled exactly as it's listed. It's printed as it was written.
 - The period has to lie within the years 0 to 9999, in the team's zone and in UTC. The last day that
   the command takes is 9999-12-30.
 - Time zone rules are built into the program, so a country's change of rules needs a new build.

@@ -318,7 +318,7 @@ test "a Turkish or Greek name and its capitals exit with 1" {
 
   with_names(one, other, ended => {
     expect ended
-      == CommandResult { exit_code: 1, stderr: "oncall: \"people\": {other} is listed twice\n" }
+      == CommandResult { exit_code: 1, stderr: "oncall: \"people\": {one} is listed twice\n" }
   })
 }
 
