@@ -331,3 +331,15 @@ test "names that are only alike are two people, and are printed as they were wri
     expect rows.has("{one} 24:00 0:00 48.00") and rows.has("{other} 0:00 24:00 12.00")
   })
 }
+
+test "a blank Braille cell in a name counts as a space" {
+  (one, other, why) = each(
+    ("Cy", "\u{2800}", `"people[0]": can't be blank`),
+    ("Ali", "Ali\u{2800}", `"people": Ali is listed twice`),
+    ("Jo Lee", "Jo\u{2800}Lee", `"people": Jo Lee is listed twice`),
+  )
+
+  with_names(one, other, ended => {
+    expect ended == CommandResult { exit_code: 1, stderr: "oncall: {why}\n" }
+  })
+}
