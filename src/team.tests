@@ -55,7 +55,10 @@ test "nobody is listed twice, however they're spelled" {
 const unseen =
   "\u{ad}\u{34f}\u{61c}\u{200b}\u{200d}\u{200e}\u{202c}\u{2069}\u{fe0f}\u{feff}\u{e0041}"
 
-const spaces = " \t\u{a0}\u{2009}\u{202f}\u{3000}"
+// What prints as a gap: all of Unicode's white space, and the blank Braille cell.
+const spaces =
+  " \t\n\u{b}\u{c}\r\u{85}\u{a0}\u{1680}\u{2000}\u{2001}\u{2002}\u{2003}\u{2004}\u{2005}"
+    + "\u{2006}\u{2007}\u{2008}\u{2009}\u{200a}\u{2028}\u{2029}\u{202f}\u{205f}\u{3000}\u{2800}"
 
 fn add_some(edit text: Text, choices: Str, at_least: Int, edit rng: random.Rng) {
   chars = choices.char_list()
@@ -90,6 +93,18 @@ test "two names are one person just when they read the same" (seed: Int) {
 fn are_one_person(one: Name, other: Name) -> Bool {
   check_people([one, other]) catch _ { return true }
   false
+}
+
+test "whatever prints as a gap counts as a space, wherever it is in a name" {
+  gap = each(spaces.char_list())
+  expect Name.of("{gap}") is none and Name.of(" {gap}\u{200e}{gap}") is none
+  expect are_one_person("Jo Lee", "{gap}Jo{gap}{gap}Lee{gap}")
+  expect not are_one_person("JoLee", "Jo{gap}Lee")
+}
+
+test "a Braille cell that has dots can be seen" {
+  cell = Char.of(u32(each(0x2801..=0x28ff))) else panic("it's a character")
+  expect Name.of("{cell}") is not none and not are_one_person("Ali", "Ali{cell}")
 }
 
 fn turkish_capitals(name: Str) -> Text { unicode.upper(name.replace("i", "İ")) }
