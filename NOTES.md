@@ -74,6 +74,8 @@
 - For that check, `i`, `ı`, `I` and `İ` are one letter, and accents on Greek letters don't count, however
   they're typed. That includes a diaeresis or a breathing, but an iota under a letter counts as an
   iota after it. Other accents tell names apart.
+- In the checks for a blank name and for one that's listed twice, the blank Braille cell, U+2800,
+  counts as a space.
 - Outside `people`, a name has to be spelled exactly as it's listed. It's printed as it was written.
 - The period has to lie within the years 0 to 9999, in the team's zone and in UTC. The last day that
   the command takes is 9999-12-30.

@@ -8,11 +8,16 @@ import ./week { Window }
 pub type Name = Text where not visible_part(it).is_blank(), "can't be blank"
 pub type Names = List<Name> where it.size > 0, "must name someone"
 
-// Leaves out the characters that take no room, such as the direction marks in pasted text.
+// It prints as a space does, though Unicode calls it a symbol.
+const blank_braille_cell: Char = '\u{2800}'
+
+// Leaves out the characters that take no room, such as the direction marks in pasted text, and
+// makes a space of each blank Braille cell.
 pub fn visible_part(text: Str) -> Text {
   var visible = ""
   for char in text.chars {
-    if not unicode.is_default_ignorable(char) { visible.push_char(char) }
+    if unicode.is_default_ignorable(char) { continue }
+    visible.push_char(if char == blank_braille_cell { ' ' } else { char })
   }
 
   visible
