@@ -87,6 +87,15 @@ Swaps are made first, then reliefs, then the policy skips the absent, and then a
 in. So to choose the stand-in for someone's leave, write both an absence and a relief. NOTES.md has
 the rules for chains of reliefs and absent relievers, and says which reliefs are refused.
 
+**A swap doesn't move the places that someone holds as a reliever,** since swaps are made before
+reliefs. Say that it's Cy's turn, and Flo relieves Cy for all of Thursday. After a swap between Flo and
+Bo for the afternoon, Flo is still first, and there's no warning. To give Bo that afternoon, write one
+of these instead:
+
+- A further relief: `"person": "Flo", "by": "Bo"`. Bo takes all of Flo's places, and Flo isn't called.
+- A swap in the relieved person's name: `"between": ["Cy", "Bo"]`. Bo takes Cy's places, and Flo, as
+  Cy's reliever, takes Bo's.
+
 ## Finding someone to relieve a person
 
     tmp/oncall examples/leave.json --from 2027-01-05 --to 2027-02-14 \

@@ -400,3 +400,37 @@ test "a report or a search is refused for EST, MST and the zones with GMT, and f
     }
   }
 }
+
+const thursday = span("2027-03-25 00:00", "2027-03-26 00:00")
+const thursday_afternoon = span("2027-03-25 12:00", "2027-03-25 18:00")
+
+fn flo_relieving_cy() -> Team {
+  var relieved = example_relieving([Relief { person: "Cy", by: "Flo", during: thursday }])
+  relieved.people.push("Flo")
+  relieved
+}
+
+test "a swap doesn't move the places that someone holds as a reliever" {
+  var swapped = flo_relieving_cy()
+  swapped.schedule.swaps.push(Swap { between: ("Flo", "Bo"), during: thursday_afternoon })
+
+  found = report(swapped, thursday)
+  expect shift_starts(found) == ["Thu 00:00 GMT Flo/Ann"]
+  expect pay_slips(found)
+    == ["Ann 12.00", "Bo 0.00", "Cy 0.00", "Dee 0.00", "Eve 0.00", "Flo 48.00"]
+}
+
+test "a reliever's places are moved by a further relief, or a swap in the relieved person's name" {
+  var passed = flo_relieving_cy()
+  if each(true, false) {
+    passed.schedule.reliefs.push(Relief { person: "Flo", by: "Bo", during: thursday_afternoon })
+  } else {
+    passed.schedule.swaps.push(Swap { between: ("Cy", "Bo"), during: thursday_afternoon })
+  }
+
+  found = report(passed, thursday)
+  expect shift_starts(found)
+    == ["Thu 00:00 GMT Flo/Ann", "Thu 12:00 GMT Bo/Ann", "Thu 18:00 GMT Flo/Ann"]
+  expect pay_slips(found)
+    == ["Ann 12.00", "Bo 12.00", "Cy 0.00", "Dee 0.00", "Eve 0.00", "Flo 36.00"]
+}
