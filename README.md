@@ -38,7 +38,8 @@ summer time, so every summer handover in New York, Denver or London would be an 
 that keeps them, such as `America/Panama` or `America/Phoenix`.
 
 Leave `only` out for a layer that applies all week. `"only": []` could mean never or always, so it's
-refused, in old files too. To stop using a layer, delete it or give it an `ends`.
+refused, in old files too. To stop using a layer, give it an `ends`. Deleting it takes away its past
+turns too.
 
 The top layer that applies decides: whoever's turn it is goes first, and the next person is second.
 If one of them is absent:
@@ -71,6 +72,20 @@ Three things take a little care:
   swap in two: one that stops when they swap back, and one that starts when they trade again.
 - **There are no vacant places.** A placeholder such as `TBD` is paid and counts as cover, unless you
   give it an absence for as long as the place is vacant.
+
+## When someone joins or leaves
+**Changing a layer's `people`, `starts` or `turn` deals its past turns again,** and so changes pay that's
+already been paid, with no warning. If you add Flo to the example's weekly layer in April, Cy's pay for
+March 22 to 31 falls from 234.00 to 0.00, and Flo gets 264.00.
+
+Instead, end the layer at a handover, and start a new one beside it at that same time, headed by
+whoever is due next. Here Flo, who is added to the team's `people` too, joins on April 5, when Bo is due:
+
+    {"people": ["Ann", "Bo", "Cy"], "starts": "2027-01-04 09:00", "turn": "1w", "ends": "2027-04-05 09:00"},
+    {"people": ["Bo", "Cy", "Flo", "Ann"], "starts": "2027-04-05 09:00", "turn": "1w"}
+
+If the old layer has an `only`, give the new one the same. Someone who leaves is left out of the new
+layer, but stays in the old one and in the team's `people`.
 
 ## A swap, a relief or an absence?
 | To say | Use | What happens |
