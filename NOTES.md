@@ -5,6 +5,8 @@
   hour late in London's summer, as `HST` is in the Aleutians'. `CET` in Algiers or Tunis, and `EET` in
   Tripoli or Kaliningrad, add a summer time that those places don't have. All are accepted, since the
   owner's rule refuses only `EST`, `MST` and names with `GMT`.
+- Should rule 13 cover characters that only some fonts leave blank, such as U+FFF9 or U+1D159? They still
+  tell names apart, since the owner named only U+2800, and asked that other teams keep their answers.
 
 ## Rules that always hold
 1. Every minute has exactly one first responder, or is reported as uncovered.

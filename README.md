@@ -188,10 +188,10 @@ src/cover.stet.
 - Each of `people` has one pay statement, and nobody else is ever on call. A statement's time is just
   that person's time in the timeline, as first and as second, on each kind of day. Their pay is that
   time at the team's rates, rounded to the nearest cent.
-- A team is refused if it has an unknown name or zone, the zone `EST` or `MST` or one with `GMT` in its
-  name, a person twice, overlapping swaps between the same two people, overlapping reliefs of one
-  person, or reliefs that form a loop at any minute. Any other team, once it's been read, gets its
-  report if the period is within the years 0 to 9999 and no rate is over ten million an hour.
+- A team is refused if it has an unknown name or zone, a zone that counts as misleading, a person twice,
+  overlapping swaps between the same two people, overlapping reliefs of one person, or reliefs that form
+  a loop at any minute. Any other team, once it's been read, gets its report if the period is within the
+  years 0 to 9999 and no rate is over ten million an hour.
 - No listed candidate is absent or relieved during the stretch. If you add a candidate's relief, the
   team is accepted, under the same limit on rates, and its timeline gives the figures that were shown.
 
@@ -215,7 +215,9 @@ isn't ruled out.
 - That the order of the list of reliefs doesn't matter, and which relief a refusal names.
 - That a search lists everyone who is free, in the right order, and when it's refused.
 - That a candidate's four figures are added up correctly from the timeline.
-- Which spellings of a name count as the same person.
+- Which spellings of a name count as the same person, and which names are blank.
+- That the zones which count as misleading are just `EST`, `MST` and those with `GMT` in their names.
+  Every built-in zone is tried.
 - Holiday shares.
 - Reading the team's file, which includes refusing an empty list of windows.
 - That a team which is written out as JSON reads back the same.
