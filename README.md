@@ -15,7 +15,8 @@ team is refused, 2 for a wrong command line or a file that can't be read, and 3 
 
 ## The team's file
 Start from [examples/team.json](examples/team.json). Times are written `2027-03-22 09:00`, on the
-team's wall clock. A stretch includes its `from` and stops just before its `until`.
+team's wall clock. A stretch includes its `from` and stops just before its `until`. A field that isn't
+listed here is refused.
 
 | Field | Meaning |
 |-|-|
@@ -36,6 +37,11 @@ period, because they can put people on call during their absence. `EST`, `MST` a
 summer time, so every summer handover in New York, Denver or London would be an hour late, and
 `Etc/GMT+2` is two hours behind UTC, not ahead. For clocks that never change, write `UTC` or a place
 that keeps them, such as `America/Panama` or `America/Phoenix`.
+
+No other zone is refused, so `Greenwich`, `HST`, `CET` and `EET` are accepted though they may not match
+your clocks. `Greenwich` and `Etc/Greenwich` are an hour late in London's summer, as `HST` is in the
+Aleutians'. `CET` in Algiers or Tunis, and `EET` in Tripoli or Kaliningrad, add a summer time that
+those places don't have.
 
 Leave `only` out for a layer that applies all week. `"only": []` could mean never or always, so it's
 refused, in old files too. To stop using a layer, give it an `ends`. Deleting it takes away its past
@@ -64,14 +70,18 @@ A last resort who is absent isn't called, so there can still be gaps. A swap or 
 duty on, just as it does a place in a layer. The time counts like any other toward pay, holiday
 shares and the figures of `--relieve`.
 
-Three things take a little care:
+Four things take a little care:
 
 - **An absence that ends in a repeated hour** ends at the first showing of its time. If you mean the
   later one, write the first time after the repeat. When London's clocks go back, that's `02:00`.
+  Nothing can start or end in the second pass through that hour, and a time that the clocks skip means
+  the moment of the jump.
 - **Overlapping swaps between the same two people** are refused. To swap back for a while, split the
   swap in two: one that stops when they swap back, and one that starts when they trade again.
 - **There are no vacant places.** A placeholder such as `TBD` is paid and counts as cover, unless you
   give it an absence for as long as the place is vacant.
+- **Names that only look alike are different people.** Characters that only some fonts leave blank,
+  such as U+FFF9 and U+1D159, still tell names apart.
 
 ## When someone joins or leaves
 **Changing a layer's `people`, `starts` or `turn` deals its past turns again,** and so changes pay that's
@@ -90,7 +100,7 @@ layer, but stays in the old one and in the team's `people`.
 ## A swap, a relief or an absence?
 | To say | Use | What happens |
 |-|-|-|
-| "Cy and Bo trade places" | A swap | Each takes the other's places, so Cy may still be the backup. |
+| "Cy and Bo trade places" | A swap | Each takes the other's places, so Cy may still be the backup. To be unreachable, Cy needs an absence too. |
 | "Ann takes Cy's Thursday night" | A relief | Ann takes all of Cy's places and keeps her own. Cy isn't called at all. |
 | "Cy is away" | An absence | Cy isn't called, and the policy decides who stands in, if anyone. |
 
@@ -100,7 +110,8 @@ layer, but stays in the old one and in the team's `people`.
 
 Swaps are made first, then reliefs, then the policy skips the absent, and then any last resort fills
 in. So to choose the stand-in for someone's leave, write both an absence and a relief. NOTES.md has
-the rules for chains of reliefs and absent relievers, and says which reliefs are refused.
+the rules for chains of reliefs and absent relievers. A relief is refused if it's by the same person,
+overlaps another of that person's, or is part of a loop.
 
 **A swap doesn't move the places that someone holds as a reliever,** since swaps are made before
 reliefs. Say that it's Cy's turn, and Flo relieves Cy for all of Thursday. After a swap between Flo and

@@ -367,7 +367,7 @@ test "a team that writes what its own time is called gets its own clocks all yea
     }
   }
 
-  // The owner's rule accepts these three names, though they're wrong in these places. See NOTES.md.
+  // These three names are accepted though they're wrong in these places, and README.md says so.
   expect misled == [
     "CET in Africa/Algiers",
     "EET in Africa/Tripoli",
