@@ -1,6 +1,6 @@
 // These tests run the real main on a simulated machine.
 import json
-import server/scenarios { CommandResult, run_command }
+import server/scenarios { CommandResult, run_command, write_file }
 import ../helpers {
   chain, example, example_relieving, example_with, example_with_last_resort, relief, weekend_window,
 }
@@ -16,38 +16,39 @@ const havana: [u8] = embed "samples/havana.json"
 const havana_tables: [u8] = embed "samples/havana-report.txt"
 const havana_json: [u8] = embed "samples/havana-report.json"
 
-fn with_files(scene: fn()) {
-  typo = example_with(`"person": "Dee"`, `"person": "Di"`)
-  scenarios.run(
-    main,
-    autostart: false,
-    files: [
-      ("team.json", example),
-      ("typo.json", typo),
-      ("havana.json", havana),
-      ("leave.json", leave),
-      ("no_windows.json", example_with(weekend_window, "")),
-    ],
-    scene,
-  )
+// Sets up a machine on which team.json holds this, and runs the scene there.
+fn with_team(file: [u8], scene: fn()) {
+  scenarios.run(main, autostart: false, files: [("team.json", file)], scene)
+}
+
+// On that day, the example has Cy first and Ann second.
+const thursday_command = "team.json --from 2027-03-25 --to 2027-03-25"
+
+// Searches the example's last ten days of March. The times are written as "03-25 18:00".
+fn search_command(person: Str, start: Str, end: Str) -> Text {
+  "team.json --from 2027-03-22 --to 2027-03-31 --relieve '{person}' --start '2027-{start}' --end '2027-{end}'"
+}
+
+fn example_renaming(for_cy: Str, for_ann: Str) -> List<u8> {
+  example.replace("Cy", for_cy).replace("Ann", for_ann)
 }
 
 test "the example prints its report" {
-  with_files(() => {
+  with_team(example, () => {
     expect run_command("team.json --from 2027-03-22 --to 2027-03-31")
       == CommandResult { stdout: example_report.utf8_lossy() }
   })
 }
 
 test "a quiet day says that it has no gaps and no holidays" {
-  with_files(() => {
+  with_team(example, () => {
     printed = run_command("team.json --from 2027-03-03 --to 2027-03-03").stdout
     expect printed.contains("Uncovered\nNone.\n") and printed.ends_with("Holidays\nNone.\n")
   })
 }
 
 test "--json gives the same report to programs" {
-  with_files(() => {
+  with_team(example, () => {
     report = json.parse(run_command("team.json --from 2027-03-28 --to 2027-03-29 --json").stdout)
     expect report.at("timeline").item(0).json()
       == `{"from":"2027-03-28T00:00:00.000Z","until":"2027-03-28T11:00:00.000Z","first":"Dee","second":null}`
@@ -64,8 +65,8 @@ test "--json gives the same report to programs" {
 }
 
 test "all of an awkward report is printed, as tables and as JSON" {
-  with_files(() => {
-    command = "havana.json --from 2024-11-02 --to 2024-11-04"
+  with_team(havana, () => {
+    command = "team.json --from 2024-11-02 --to 2024-11-04"
     expect run_command(command) == CommandResult { stdout: havana_tables.utf8_lossy() }
     expect run_command("{command} --json")
       == CommandResult { stdout: json.parse(havana_json).json() + "\n" }
@@ -73,8 +74,8 @@ test "all of an awkward report is printed, as tables and as JSON" {
 }
 
 test "a mistake in the team's file exits with 1" {
-  with_files(() => {
-    expect run_command("typo.json --from 2027-03-22 --to 2027-03-31") == CommandResult {
+  with_team(example_with(`"person": "Dee"`, `"person": "Di"`), () => {
+    expect run_command("team.json --from 2027-03-22 --to 2027-03-31") == CommandResult {
       exit_code: 1,
       stderr: "oncall: \"schedule.absences[1]\": Di isn't one of the people\n",
     }
@@ -83,27 +84,22 @@ test "a mistake in the team's file exits with 1" {
 
 test "an empty list of windows exits with 1, and prints no report" {
   flags = each("", " --json")
-  with_files(() => {
-    expect run_command("no_windows.json --from 2027-03-22 --to 2027-03-31{flags}")
-      == CommandResult {
-        exit_code: 1,
-        stderr: "oncall: \"schedule.layers[0].only\": must have a window, or be left out for all week\n",
-      }
+  with_team(example_with(weekend_window, ""), () => {
+    expect run_command("team.json --from 2027-03-22 --to 2027-03-31{flags}") == CommandResult {
+      exit_code: 1,
+      stderr: "oncall: \"schedule.layers[0].only\": must have a window, or be left out for all week\n",
+    }
   })
 }
 
 test "a missing file or a wrong command line exits with 2" {
-  with_files(() => {
+  with_team(example, () => {
     expect run_command("x --from 2027-03-22 --to 2027-03-31")
       == CommandResult { exit_code: 2, stderr: "oncall: \"x\": no such file or folder\n" }
     expect run_command("team.json --from 2027-03-22 --to 2027-03-21")
       == CommandResult { exit_code: 2, stderr: "oncall: --from is after --to (see --help)\n" }
     expect run_command("team.json --from 9999-12-31 --to 9999-12-31").exit_code == 2
   })
-}
-
-fn with_team(team: Team, scene: fn()) {
-  scenarios.run(main, autostart: false, files: [("team.json", json.encode(team).bytes)], scene)
 }
 
 test "reliefs that overlap or form a loop exit with 1, even outside the period" {
@@ -116,16 +112,16 @@ test "reliefs that overlap or form a loop exit with 1, even outside the period" 
     (relief("Cy", "Bo", "03-25 23:00", "03-26 09:00"), "overlaps reliefs[1] of the same person"),
   )
 
-  with_team(example_relieving(chain + [added]), () => {
+  with_team(json.encode(example_relieving(chain + [added])), () => {
     expect run_command("team.json {period}")
       == CommandResult { exit_code: 1, stderr: "oncall: \"schedule.reliefs[2]\": {why}\n" }
   })
 }
 
 test "--relieve lists the candidates in place of the report, as a table or as JSON" {
-  command = "leave.json --from 2027-01-05 --to 2027-02-14 --relieve Cy "
+  command = "team.json --from 2027-01-05 --to 2027-02-14 --relieve Cy "
     + `--start "2027-01-18 09:00" --end "2027-01-25 09:00"`
-  with_files(() => {
+  with_team(leave, () => {
     expect run_command(command) == CommandResult {
       stdout: """
         Candidates
@@ -144,14 +140,9 @@ test "--relieve lists the candidates in place of the report, as a table or as JS
   })
 }
 
-// Searches the example's last ten days of March. The times are written as "03-25 18:00".
-fn search_command(person: Str, start: Str, end: Str) -> Text {
-  "team.json --from 2027-03-22 --to 2027-03-31 --relieve '{person}' --start '2027-{start}' --end '2027-{end}'"
-}
-
 test "each of a candidate's figures is printed in its own place" {
   command = search_command("Dee", "03-28 12:00", "03-28 17:30")
-  with_files(() => {
+  with_team(example, () => {
     expect run_command(command).stdout.lines()[2]
       == "Bo           0:30      46:30        15:00        20:30"
     expect json.parse(run_command("{command} --json").stdout).at("candidates").item(0).json()
@@ -165,14 +156,15 @@ test "a search that finds nobody says so, and exits with 0" {
     relief("Ann", "Cy", "03-22 00:00", "03-22 00:01"),
     relief("Bo", "Cy", "03-31 23:59", "04-01 00:00"),
   ]
-  with_team(example_relieving(others_away), () => {
+  with_team(json.encode(example_relieving(others_away)), () => {
     expect run_command(command) == CommandResult { stdout: "Candidates\nNone.\n" }
     expect run_command("{command} --json") == CommandResult { stdout: `{"candidates":[]}` + "\n" }
   })
 }
 
 test "a search exits with 1 if the team is refused" {
-  with_team(example_relieving([relief("Ann", "Zed", "04-25 18:00", "04-26 09:00")]), () => {
+  relieved = example_relieving([relief("Ann", "Zed", "04-25 18:00", "04-26 09:00")])
+  with_team(json.encode(relieved), () => {
     expect run_command(search_command("Cy", "03-26 08:00", "03-26 12:00")) == CommandResult {
       exit_code: 1,
       stderr: "oncall: \"schedule.reliefs[0]\": Zed isn't one of the people\n",
@@ -181,7 +173,8 @@ test "a search exits with 1 if the team is refused" {
 }
 
 test "a search exits with 1 for an unknown name, or someone who is already relieved" {
-  with_team(example_relieving([relief("Cy", "Ann", "03-25 18:00", "03-26 09:00")]), () => {
+  relieved = example_relieving([relief("Cy", "Ann", "03-25 18:00", "03-26 09:00")])
+  with_team(json.encode(relieved), () => {
     expect run_command(search_command("Cy", "03-26 08:00", "03-26 12:00")) == CommandResult {
       exit_code: 1,
       stderr: "oncall: \"schedule.reliefs[0]\": Cy is already relieved during that stretch\n",
@@ -204,7 +197,8 @@ test "a search's three options come together, and give a stretch within the peri
     "--relieve Cy {end}",
     "{start} {end}",
   ]
-  with_team(example_relieving([relief("Cy", "Ann", "03-25 18:00", "03-26 09:00")]), () => {
+  relieved = example_relieving([relief("Cy", "Ann", "03-25 18:00", "03-26 09:00")])
+  with_team(json.encode(relieved), () => {
     for options in partial {
       expect run_command("team.json --from 2027-03-22 --to 2027-03-31 {options}") == CommandResult {
         exit_code: 2,
@@ -222,7 +216,7 @@ test "a search's three options come together, and give a stretch within the peri
 }
 
 test "a search's figures take the last resort into account" {
-  with_team(example_with_last_resort("Flo"), () => {
+  with_team(json.encode(example_with_last_resort("Flo")), () => {
     expect run_command(search_command("Cy", "03-25 18:00", "03-26 09:00")) == CommandResult {
       stdout: """
         Candidates
@@ -244,7 +238,7 @@ test "an unknown last resort exits with 1" {
     search_command("Cy", "03-25 18:00", "03-26 09:00"),
   )
 
-  with_team(example_with_last_resort("Zed"), () => {
+  with_team(json.encode(example_with_last_resort("Zed")), () => {
     expect run_command(command) == CommandResult {
       exit_code: 1,
       stderr: "oncall: \"schedule.last_resort\": Zed isn't one of the people\n",
@@ -255,19 +249,15 @@ test "an unknown last resort exits with 1" {
 test "a last resort that's null is the same as one that's left out" {
   left_out = example_with(`"Cy", "Dee", "Eve"]`, `"Cy", "Dee", "Eve", "Flo"]`)
   null = left_out.replace(`"when_absent"`, `"last_resort": null, "when_absent"`)
-  scenarios.run(
-    main,
-    autostart: false,
-    files: [("out.json", left_out), ("null.json", null)],
-    () => {
-      printed = run_command("null.json --from 2027-03-22 --to 2027-03-31")
-      expect printed == run_command("out.json --from 2027-03-22 --to 2027-03-31")
-      expect printed.stdout.contains(
-        "Sun 2027-03-28 12:00 BST  Sun 2027-03-28 18:00 BST  UNCOVERED"
-      )
-      expect printed.stdout.contains("Flo            0:00          0:00    0.00")
-    },
-  )
+  command = "team.json --from 2027-03-22 --to 2027-03-31"
+  with_team(null, () => {
+    printed = run_command(command)
+    expect printed.stdout.contains("Sun 2027-03-28 12:00 BST  Sun 2027-03-28 18:00 BST  UNCOVERED")
+    expect printed.stdout.contains("Flo            0:00          0:00    0.00")
+
+    write_file("team.json", left_out)
+    expect run_command(command) == printed
+  })
 }
 
 test "a zone such as EST or GMT exits with 1, in any season and in a search" {
@@ -278,7 +268,7 @@ test "a zone such as EST or GMT exits with 1, in any season and in a search" {
     search_command("Cy", "03-25 18:00", "03-26 09:00"),
   )
 
-  with_team(Team { ..Team.from_json(example), zone: name }, () => {
+  with_team(json.encode(Team { ..Team.from_json(example), zone: name }), () => {
     expect run_command(command) == CommandResult {
       exit_code: 1,
       stderr: "oncall: \"zone\": {name} may not match your clocks, so name a place, such as Europe/London\n",
@@ -297,18 +287,10 @@ test "other zones are accepted, with or without summer time" {
     ("America/Panama", 17, 23),
   )
 
-  with_team(Team { ..Team.from_json(example), zone: name }, () => {
+  with_team(json.encode(Team { ..Team.from_json(example), zone: name }), () => {
     report = json.parse(run_command("team.json --from 2027-03-28 --to 2027-03-28 --json").stdout)
     expect report.at("uncovered").json()
       == "[\{\"from\":\"2027-03-28T{from}:00:00.000Z\",\"until\":\"2027-03-28T{until}:00:00.000Z\",\"reason\":\"all_absent\"}]"
-  })
-}
-
-// Runs the example's Thursday, when Cy is first and Ann is second, with other names for those two.
-fn with_names(for_cy: Str, for_ann: Str, check: fn(CommandResult)) {
-  renamed = example.replace("Cy", for_cy).replace("Ann", for_ann)
-  scenarios.run(main, autostart: false, files: [("team.json", renamed)], () => {
-    check(run_command("team.json --from 2027-03-25 --to 2027-03-25"))
   })
 }
 
@@ -316,15 +298,16 @@ test "a Turkish or Greek name and its capitals exit with 1" {
   (one, other) =
     each(("Işık", "IŞIK"), ("Ali", "ALİ"), ("İpek", "ipek"), ("Νίκος", "ΝΙΚΟΣ"), ("Ελένη", "ΕΛΕΝΗ"))
 
-  with_names(one, other, ended => {
-    expect ended
+  with_team(example_renaming(one, other), () => {
+    expect run_command(thursday_command)
       == CommandResult { exit_code: 1, stderr: "oncall: \"people\": {one} is listed twice\n" }
   })
 }
 
 test "names that are only alike are two people, and are printed as they were written" {
   (one, other) = each(("Zoë", "Zoe"), ("Gül", "Gul"), ("Νίκος", "Νίκη"), ("O'Neil", "O’Neil"))
-  with_names(one, other, ended => {
+  with_team(example_renaming(one, other), () => {
+    ended = run_command(thursday_command)
     rows = ended.stdout.lines().map(line => line.words().list().join(" "))
     expect ended.exit_code == 0
     expect rows[2] == "Thu 2027-03-25 00:00 GMT Fri 2027-03-26 00:00 GMT {one} {other}"
@@ -339,7 +322,8 @@ test "a blank Braille cell in a name counts as a space" {
     ("Jo Lee", "Jo\u{2800}Lee", `"people": Jo Lee is listed twice`),
   )
 
-  with_names(one, other, ended => {
-    expect ended == CommandResult { exit_code: 1, stderr: "oncall: {why}\n" }
+  with_team(example_renaming(one, other), () => {
+    expect run_command(thursday_command)
+      == CommandResult { exit_code: 1, stderr: "oncall: {why}\n" }
   })
 }
