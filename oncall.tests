@@ -2,7 +2,7 @@ import json
 import tzdata
 import ./src/helpers {
   at, chain, describe, example, example_relieving, example_with, example_with_last_resort, relief,
-  span, wall_time, weekend_window, weekly,
+  span, thursday, wall_time, weekend_window, weekly,
 }
 
 const easter = span("2027-03-26 00:00", "2027-03-30 00:00")
@@ -401,7 +401,6 @@ test "a report or a search is refused for EST, MST and the zones with GMT, and f
   }
 }
 
-const thursday = span("2027-03-25 00:00", "2027-03-26 00:00")
 const thursday_afternoon = span("2027-03-25 12:00", "2027-03-25 18:00")
 
 fn flo_relieving_cy() -> Team {

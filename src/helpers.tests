@@ -50,6 +50,9 @@ pub fn london() -> Zone { tzdata.load("Europe/London") else panic("London has a 
 
 pub const example: [u8] = embed "../examples/team.json"
 
+// On this day, the example has Cy first and Ann second.
+pub const thursday = span("2027-03-25 00:00", "2027-03-26 00:00")
+
 // The only window of the example's top layer.
 pub const weekend_window = `{"from": "Fri 18:00", "until": "Mon 09:00"}`
 
