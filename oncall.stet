@@ -12,6 +12,7 @@ import zone { Zone }
 import ./src/clock { is_during, minute_at, moment_of }
 import ./src/cover
 import ./src/layers
+import ./src/names
 import ./src/paid_time { time_in_shifts }
 import ./src/pay
 import ./src/reliefs
@@ -27,7 +28,7 @@ import ./src/week
 
 // What a caller supplies.
 pub type Team = team.Team
-pub type Name = layers.Name
+pub type Name = names.Name
 pub type Names = layers.Names
 pub type Schedule = schedule.Schedule
 pub type Layer = layers.Layer

@@ -3,7 +3,8 @@
 import zone { Zone }
 import ./src/clock { is_during, minute_at, moment_of }
 import ./src/cover { Role, is_planned }
-import ./src/layers { Layer, Name }
+import ./src/layers { Layer }
+import ./src/names { Name }
 import ./oncall { Candidate, Report, candidates, report }
 import ./src/paid_time { length_of_shifts }
 import ./src/pay { Statement }

@@ -1,6 +1,6 @@
 // Chooses who is first and second on call, from the layers' lines, who is absent and any last
 // resort.
-import ./layers { Name }
+import ./names { Name }
 
 // Who stands in for an absent person.
 pub type Policy =

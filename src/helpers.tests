@@ -2,7 +2,8 @@
 import tzdata
 import zone { Zone }
 import ./cover { Cover }
-import ./layers { Layer, Name, Names, TurnLength }
+import ./layers { Layer, Names, TurnLength }
+import ./names { Name }
 import ./reliefs { Relief }
 import ./team { Team }
 import ./wall { Minute, Span, WallTime }

@@ -1,27 +1,11 @@
 // One rotation, taken by itself. Whose turn it is follows from the time alone, so nothing that
 // happens during one turn can shift the next.
 import json { Json }
-import unicode
+import ./names { Name }
 import ./wall { Minute, WallTime }
 import ./week { Window }
 
-pub type Name = Text where not visible_part(it).is_blank(), "can't be blank"
 pub type Names = List<Name> where it.size > 0, "must name someone"
-
-// It prints as a space does, though Unicode calls it a symbol.
-const blank_braille_cell: Char = '\u{2800}'
-
-// Leaves out the characters that take no room, such as the direction marks in pasted text, and
-// makes a space of each blank Braille cell.
-pub fn visible_part(text: Str) -> Text {
-  var visible = ""
-  for char in text.chars {
-    if unicode.is_default_ignorable(char) { continue }
-    visible.push_char(if char == blank_braille_cell { ' ' } else { char })
-  }
-
-  visible
-}
 
 // No turn can be longer than the calendar, which has 10,000 years.
 pub type Hours = Int where 1 <= it <= 10_000 * 366 * 24

@@ -5,7 +5,8 @@ import time
 import tzdata
 import ./cover { Policy }
 import ./helpers { at, describe }
-import ./layers { Layer, Name, TurnLength }
+import ./layers { Layer, TurnLength }
+import ./names { Name }
 import ../oncall
 import ./pay { Rates, Statement, Terms }
 import ./reliefs { Relief }

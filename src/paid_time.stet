@@ -3,7 +3,7 @@
 import zone { Zone }
 import ./clock { minute_at, moment_of }
 import ./cover { Cover, Role }
-import ./layers { Name }
+import ./names { Name }
 import ./schedule { Schedule }
 import ./shifts { Shift }
 import ./standby { Calendar, Duty, time_in_stretches }

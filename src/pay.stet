@@ -1,7 +1,7 @@
 // Prices each person's time on call, and works out their share of the holidays.
 import time
 import zone { Zone }
-import ./layers { Name }
+import ./names { Name }
 import ./standby { Calendar, Duty, Standby, TimeSpent }
 import ./timeline { Stretch }
 import ./week { Weekday }

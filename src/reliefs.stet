@@ -1,6 +1,6 @@
 // Reliefs. Like a swap, a relief renames people in the layers' lines while it lasts, but only one
 // way, so the relieved person is left in none of them.
-import ./layers { Name }
+import ./names { Name }
 import ./wall { Minute, Span }
 
 // The reliever, `by`, takes whatever places `person` would have had, and keeps their own.

@@ -1,6 +1,7 @@
 // The layers and the one-off changes to them, and who that puts on call in any one minute.
 import ./cover { Cover, Policy, Role, is_planned }
-import ./layers { Layer, Name }
+import ./layers { Layer }
+import ./names { Name }
 import ./reliefs { Relief, end_of_chain, in_force, last_reliever }
 import ./swaps { Swap, holder_after, replacement }
 import ./wall { Minute, Span }

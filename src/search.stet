@@ -1,7 +1,7 @@
 // Who could relieve someone for a stretch, and how the period would turn out if they did.
 import zone { Zone }
 import ./clock { moment_of }
-import ./layers { Name }
+import ./names { Name }
 import ./pay { PayTooLarge }
 import ./reliefs { Relief }
 import ./schedule { Schedule }

@@ -3,7 +3,7 @@ import time
 import zone { Zone }
 import ./clock { minute_at, moment_of }
 import ./cover { Cover, Role }
-import ./layers { Name }
+import ./names { Name }
 import ./timeline { Stretch }
 import ./wall { Minute, Span, WallTime }
 import ./week { Weekday }

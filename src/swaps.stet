@@ -1,6 +1,6 @@
 // One-off swaps. A swap renames people in the layers' lines while it lasts, and the layers never
 // hear of it.
-import ./layers { Name }
+import ./names { Name }
 import ./wall { Span }
 
 // Each of the two takes whatever place the other would have had, if any.

@@ -1,9 +1,8 @@
 // All that a manager supplies, and the checks that span its parts.
 import json { Json }
 import tzdata
-import unicode
 import zone { Zone }
-import ./layers { Name }
+import ./names { Name, are_different_people, person_key }
 import ./pay { Terms }
 import ./reliefs { Relief, last_reliever }
 import ./schedule { Schedule }
@@ -68,12 +67,6 @@ pub spec fn Team.is_valid(self) -> Bool {
     and reliefs.have_no_loop(@schedule.reliefs)
 }
 
-spec fn are_different_people(people: [Name]) -> Bool {
-  every later, person in people {
-    every earlier in 0..later { person_key(people[earlier]) != person_key(person) }
-  }
-}
-
 pub spec fn names_only(schedule: Schedule, people: [Name]) -> Bool {
   (every layer in schedule.layers {
     every person in layer.people { people.has(person) }
@@ -100,36 +93,6 @@ pub fn Team.validate(self) fails Problem {
   check_overlaps(@schedule.reliefs)
   check_loops(@schedule.reliefs)
 }
-
-// Names have the same key if they differ only in case, in spacing or in what can't be seen.
-fn person_key(name: Str) -> Text {
-  fold_turkish_and_greek(unicode.name_key(unicode.words(layers.visible_part(name)).join(" ")))
-}
-
-const dot_above: Char = '\u{307}'
-
-// Unicode's usual rules miss that Turkish pairs i with İ and ı with I, and that Greek drops its
-// accents in capitals. The key is in lower case, where İ has become an i and a dot.
-fn fold_turkish_and_greek(key: Str) -> Text {
-  var folded = "", is_on_greek = false, is_on_i = false
-  for char in unicode.nfd(key.replace("ı", "i")).chars {
-    if unicode.category(char) is not :nonspacing_mark {
-      is_on_greek = unicode.is_letter(char) and unicode.script(char) is :greek
-      is_on_i = char == 'i'
-    } else if is_on_greek or (is_on_i and char == dot_above) {
-      continue
-    } else if not sorts_before_dot(char) {
-      is_on_i = false  // A later dot would be on top of this accent.
-    }
-
-    folded.push_char(char)
-  }
-
-  folded
-}
-
-// A mark below a letter is put between that letter and its dot, in whatever order they were typed.
-fn sorts_before_dot(mark: Char) -> Bool { unicode.nfd("{dot_above}{mark}") == "{mark}{dot_above}" }
 
 // "Ann" and "ann" are taken for one person, who could otherwise be their own backup.
 fn check_people(people: [Name]) {
