@@ -34,22 +34,41 @@ const dot_above: Char = '\u{307}'
 // Unicode's usual rules miss that Turkish pairs i with İ and ı with I, and that Greek drops its
 // accents in capitals. The key is in lower case, where İ has become an i and a dot.
 fn fold_turkish_and_greek(key: Str) -> Text {
-  var folded = "", is_on_greek = false, is_on_i = false
-  for char in unicode.nfd(key.replace("ı", "i")).chars {
-    if unicode.category(char) is not :nonspacing_mark {
-      is_on_greek = unicode.is_letter(char) and unicode.script(char) is :greek
-      is_on_i = char == 'i'
-    } else if is_on_greek or (is_on_i and char == dot_above) {
-      continue
-    } else if not sorts_before_dot(char) {
-      is_on_i = false  // A later dot would be on top of this accent.
-    }
+  if key.is_ascii() { return key }
 
-    folded.push_char(char)
+  // In this form, each letter is followed by its accents, as separate marks.
+  chars = unicode.nfd(key.replace("ı", "i")).char_list()
+  var folded = "", at = 0
+  while at < chars.size {
+    marks = leading_marks(chars[at + 1..])
+    add_letter(edit folded, chars[at], marks)
+    at += 1 + marks.size
   }
 
   folded
 }
+
+fn leading_marks(chars: [Char]) -> [Char] {
+  chars[..chars.find_where(char => unicode.category(char) is not :nonspacing_mark) else chars.size]
+}
+
+// Adds the letter, and those of its marks that tell names apart.
+fn add_letter(edit folded: Text, letter: Char, marks: [Char]) {
+  folded.push_char(letter)
+  if marks.is_empty() or is_greek_letter(letter) { return }
+
+  // A dot is part of an i, unless it's on top of another accent.
+  dots_end = if letter == 'i' { marks.find_where(is_accent_above) else marks.size } else { 0 }
+  for at, mark in marks {
+    if mark != dot_above or at >= dots_end { folded.push_char(mark) }
+  }
+}
+
+fn is_greek_letter(char: Char) -> Bool {
+  unicode.is_letter(char) and unicode.script(char) is :greek
+}
+
+fn is_accent_above(mark: Char) -> Bool { mark != dot_above and not sorts_before_dot(mark) }
 
 // A mark below a letter is put between that letter and its dot, in whatever order they were typed.
 fn sorts_before_dot(mark: Char) -> Bool { unicode.nfd("{dot_above}{mark}") == "{mark}{dot_above}" }
