@@ -2,7 +2,7 @@ import json
 import tzdata
 import ./src/helpers {
   at, chain, describe, example, example_relieving, example_with, example_with_last_resort, relief,
-  span, thursday, wall_time, weekend_window, weekly,
+  span, thursday, wall_time, weekend_window, weekly, zone_named, example_with_flo,
 }
 
 const easter = span("2027-03-26 00:00", "2027-03-30 00:00")
@@ -14,18 +14,15 @@ fn pay_slips(found: Report) -> List<Text> {
 
 test "the example's Easter weekend has a timeline, a gap and everyone's pay" {
   found = report(Team.from_json(example), easter)
-  expect found.timeline.map(
-    shift => "{found.zone.format("%a %R", shift.from)} {describe(shift.cover)}"
-  )
-    == [
-      "Fri 00:00 Cy/Ann",
-      "Fri 18:00 Eve/Dee",
-      "Sat 00:00 Dee",
-      "Sun 12:00 all_absent",
-      "Sun 18:00 Dee",
-      "Mon 00:00 Eve/Dee",
-      "Mon 09:00 Ann/Bo",
-    ]
+  expect shift_starts(found) == [
+    "Fri 00:00 GMT Cy/Ann",
+    "Fri 18:00 GMT Eve/Dee",
+    "Sat 00:00 GMT Dee",
+    "Sun 12:00 BST all_absent",
+    "Sun 18:00 BST Dee",
+    "Mon 00:00 BST Eve/Dee",
+    "Mon 09:00 BST Ann/Bo",
+  ]
   expect found.uncovered.map(gap => (gap.until - gap.from, gap.reason)) == [(6h, Gap.all_absent)]
 
   // Dee is first for 41 weekend hours, since the clocks go forward, and second for 15 holiday
@@ -286,7 +283,7 @@ test "the last resort fills the example's gap, and is second where it had none" 
 }
 
 test "the last resort isn't called while the policy has people left" {
-  var named = example_with_last_resort("Flo"), unnamed = example_with_last_resort(none)
+  var named = example_with_last_resort("Flo"), unnamed = example_with_flo()
   named.schedule.when_absent = each(Policy.next_in_rotation, Policy.layer_below)
   unnamed.schedule.when_absent = named.schedule.when_absent
 
@@ -358,7 +355,7 @@ const july = Moment.from_seconds(60 * at("2027-07-15 12:00"))
 test "a team that writes what its own time is called gets its own clocks all year, or is refused" {
   var misled = List<Text>()
   for place in tzdata.names() {
-    real = tzdata.load(place) else panic("it has a zone")
+    real = zone_named(place)
     for called in [january, july].map(day => real.offset_at(day).name) {
       used = clocks_of(called) else continue
       if [january, july].any(day => used.offset_at(day).seconds != real.offset_at(day).seconds) {
@@ -404,8 +401,8 @@ test "a report or a search is refused for EST, MST and the zones with GMT, and f
 const thursday_afternoon = span("2027-03-25 12:00", "2027-03-25 18:00")
 
 fn flo_relieving_cy() -> Team {
-  var relieved = example_relieving([Relief { person: "Cy", by: "Flo", during: thursday }])
-  relieved.people.push("Flo")
+  var relieved = example_with_flo()
+  relieved.schedule.reliefs.push(Relief { person: "Cy", by: "Flo", during: thursday })
   relieved
 }
 
@@ -435,8 +432,7 @@ test "a reliever's places are moved by a further relief, or a swap in the reliev
 }
 
 test "adding someone to a layer deals its past turns again" {
-  var joined = Team.from_json(example)
-  joined.people.push("Flo")
+  var joined = example_with_flo()
   joined.schedule.layers[1].people.push("Flo")
 
   slips = pay_slips(report(joined, late_march))
@@ -448,8 +444,7 @@ test "someone joins or leaves by a new layer, and the past stays as it was" {
     each(("Bo Cy Flo Ann", "Bo/Cy Cy/Flo Flo/Ann"), ("Bo Ann", "Bo/Ann Ann/Bo Bo/Ann"))
   people = Names.of(line.words().filter_map(name => Name.of(name))) else panic("it names someone")
   handover = wall_time("2027-04-05 09:00")
-  var changed = Team.from_json(example)
-  changed.people.push("Flo")
+  var changed = example_with_flo()
   changed.schedule.layers[1].ends = handover
   changed.schedule.layers.push(Layer { ..weekly(people), starts: handover })
 

@@ -1,5 +1,5 @@
 import tzdata
-import ./helpers { at, london, span, wall_time }
+import ./helpers { at, london, span, wall_time, zone_named }
 
 fn in_utc(text: Str) -> Text { zone.format("%F %R", moment_of(wall_time(text), london())) }
 
@@ -28,7 +28,7 @@ test "a day is shorter or longer when the clocks change" {
 // Samoa skipped all of 2011-12-30, and Lord Howe moves its clocks by half an hour.
 test "time never runs backward across a year of odd clock changes" {
   name = each("Pacific/Apia", "Australia/Lord_Howe", "America/Sao_Paulo", "Africa/Casablanca")
-  in_zone = tzdata.load(name) else panic("it has a zone")
+  in_zone = zone_named(name)
   year = span("2011-02-01 00:00", "2012-02-01 00:00")
   for minute in year.from.minute..year.until.minute by 15 {
     step = Span { from: WallTime { minute }, until: WallTime { minute: minute + 15 } }
@@ -64,7 +64,7 @@ fn awkward_times(in_zone: Zone) -> List<WallTime> {
 
 test "every zone agrees with the zone library, at each of its clock changes" {
   for name in tzdata.names() {
-    in_zone = tzdata.load(name) else panic("it has a zone")
+    in_zone = zone_named(name)
     for time in awkward_times(in_zone) {
       expect (name, time, looked_up(time, in_zone)) == (name, time, some(moment_of(time, in_zone)))
     }

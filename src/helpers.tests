@@ -5,6 +5,7 @@ import ./cover { Cover }
 import ./layers { Layer, Names, TurnLength }
 import ./names { Name }
 import ./reliefs { Relief }
+import ./schedule { Schedule }
 import ./team { Team }
 import ./wall { Minute, Span, WallTime }
 import ./week { WeekTime, Window }
@@ -38,6 +39,12 @@ pub fn weekends(take people: Names) -> Layer {
   Layer { ..weekly(people), only: [window("Fri 18:00", "Mon 09:00")] }
 }
 
+// A weekend layer above a weekly one, with no swaps, reliefs or absences.
+pub const usual = Schedule {
+  layers: [weekends(["Dee", "Eve"]), weekly(["Ann", "Bo", "Cy"])],
+  when_absent: :next_in_rotation,
+}
+
 // Gives "Ann/Bo" for a first and a second, "Ann" for a first alone, or the reason for a gap.
 pub fn describe(cover: Cover) -> Text {
   match cover {
@@ -46,8 +53,10 @@ pub fn describe(cover: Cover) -> Text {
   }
 }
 
+pub fn zone_named(name: Str) -> Zone { tzdata.load(name) else panic("a test's zone exists") }
+
 // In 2027, London skips 01:00 to 02:00 on March 28, and repeats that hour on October 31.
-pub fn london() -> Zone { tzdata.load("Europe/London") else panic("London has a zone") }
+pub fn london() -> Zone { zone_named("Europe/London") }
 
 pub const example: [u8] = embed "../examples/team.json"
 
@@ -70,9 +79,14 @@ pub fn example_relieving(take reliefs: List<Relief>) -> Team {
 }
 
 // The example team with Flo, who is in no layer, at the end of its people.
-pub fn example_with_last_resort(take last_resort: Name?) -> Team {
+pub fn example_with_flo() -> Team {
   var team = Team.from_json(example)
   team.people.push("Flo")
+  team
+}
+
+pub fn example_with_last_resort(take last_resort: Name) -> Team {
+  var team = example_with_flo()
   team.schedule.last_resort = last_resort
   team
 }

@@ -2,9 +2,8 @@
 // the wall clock as it goes. It shares no logic with the library.
 import random
 import time
-import tzdata
 import ./cover { Policy }
-import ./helpers { at, describe }
+import ./helpers { at, describe, zone_named }
 import ./layers { Layer, TurnLength }
 import ./names { Name }
 import ../oncall
@@ -260,7 +259,7 @@ data Model {
 }
 
 fn walk(team: Team, period: Span, step: Duration) -> Model {
-  in_zone = tzdata.load(team.zone) else panic("a test's zone exists")
+  in_zone = zone_named(team.zone)
 
   // No zone is a day ahead of UTC, so this is before the period.
   var moment = Moment.from_seconds(60 * (period.from.minute - day)), now = Int.min_value()
@@ -501,7 +500,7 @@ test "a search agrees with the model, and each candidate's relief is accepted" (
 
 test "the clocks do change near each of those midnights" {
   change = each(Change.all)
-  in_zone = tzdata.load(change.zone) else panic("a test's zone exists")
+  in_zone = zone_named(change.zone)
   midnight = Moment.from_seconds(60 * at(change.midnight))
   expect in_zone.offset_at(midnight - 24h).seconds != in_zone.offset_at(midnight + 24h).seconds
 }

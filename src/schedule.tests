@@ -1,9 +1,4 @@
-import ./helpers { at, describe, span, weekends, weekly }
-
-const usual = Schedule {
-  layers: [weekends(["Dee", "Eve"]), weekly(["Ann", "Bo", "Cy"])],
-  when_absent: :next_in_rotation,
-}
+import ./helpers { at, describe, span, usual }
 
 const first_week = span("2027-03-01 09:00", "2027-03-08 09:00")
 

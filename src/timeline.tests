@@ -1,10 +1,5 @@
-import ./helpers { describe, span, weekends, weekly }
+import ./helpers { describe, span, usual }
 import ./schedule { Absence }
-
-const usual = Schedule {
-  layers: [weekends(["Dee", "Eve"]), weekly(["Ann", "Bo", "Cy"])],
-  when_absent: :next_in_rotation,
-}
 
 fn starts(schedule: Schedule, from: Str, until: Str) -> List<Text> {
   flatten(schedule, span(from, until))

@@ -2,8 +2,8 @@
 import json
 import server/scenarios { CommandResult, run_command, write_file }
 import ../helpers {
-  chain, example, example_relieving, example_with, example_with_last_resort, relief, span, thursday,
-  weekend_window,
+  chain, example, example_relieving, example_with, example_with_flo, example_with_last_resort,
+  relief, span, thursday, weekend_window,
 }
 
 import ../reliefs { Relief }
@@ -354,8 +354,10 @@ test "an unknown last resort exits with 1" {
 }
 
 test "a last resort that's null is the same as one that's left out" {
-  left_out = example_with(`"Cy", "Dee", "Eve"]`, `"Cy", "Dee", "Eve", "Flo"]`)
+  left_out = json.encode(example_with_flo())
   null = left_out.replace(`"when_absent"`, `"last_resort": null, "when_absent"`)
+  expect not left_out.contains("last_resort") and null.contains("last_resort")
+
   command = "team.json --from 2027-03-22 --to 2027-03-31"
   with_team(null, () => {
     printed = run_command(command)
