@@ -60,6 +60,12 @@ pub fn london() -> Zone { zone_named("Europe/London") }
 
 pub const example: [u8] = embed "../examples/team.json"
 
+pub const easter = span("2027-03-26 00:00", "2027-03-30 00:00")
+pub const late_march = span("2027-03-22 00:00", "2027-04-01 00:00")
+
+// Nobody is on call in the example, since Dee and Eve are both absent.
+pub const sunday_afternoon = span("2027-03-28 12:00", "2027-03-28 18:00")
+
 // On this day, the example has Cy first and Ann second.
 pub const thursday = span("2027-03-25 00:00", "2027-03-26 00:00")
 
