@@ -49,7 +49,7 @@ pub proof fn a_swap_shifts_no_other_turn(
     if is_during(moment, periods.0, swapped.zone) and not is_during(moment, during, swapped.zone) {
       // A moment that's outside the swap in real time is outside it on the wall clock too.
       prove not during.has(minute)
-      schedule.a_swap_shifts_no_other_turn(with_swap.schedule, without.schedule, index, minute)
+      schedule.a_swap_changes_no_other_minute(with_swap.schedule, without.schedule, index, minute)
     }
   }
 }

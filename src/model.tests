@@ -320,7 +320,7 @@ fn expect_statement(statement: Statement, model: Model, terms: Terms) {
 }
 
 // Finds the first swap that shares a minute with an earlier one between the same two people.
-fn first_clash(swaps: [Swap]) -> (Size, Size)? {
+fn first_to_cancel_out(swaps: [Swap]) -> (Size, Size)? {
   for later, swap in swaps {
     for earlier, other in swaps[..later] {
       names = Set.of([swap.between.0, swap.between.1, other.between.0, other.between.1])
@@ -380,11 +380,11 @@ fn blamed_for_loop(team: Team, period: Span) -> (Size, WallTime)? {
   none
 }
 
-// Each swap or relief that clashes has to be refused, and is then taken out so that the rest can be
-// compared.
-fn without_clashes(take drawn: Team, period: Span, step: Duration) -> Team {
+// Swaps that cancel out, and reliefs that overlap or loop, have to be refused. Each is then taken
+// out so that the rest can be compared.
+fn without_mistakes(take drawn: Team, period: Span, step: Duration) -> Team {
   var team = drawn
-  while first_clash(team.schedule.swaps) is some((earlier, later)) {
+  while first_to_cancel_out(team.schedule.swaps) is some((earlier, later)) {
     expect oncall.report(team, period) fails Problem.swaps_cancel_out(earlier, later)
     _ = team.schedule.swaps.remove(later)
   }
@@ -404,7 +404,7 @@ fn without_clashes(take drawn: Team, period: Span, step: Duration) -> Team {
 }
 
 fn expect_agreement(drawn: Team, period: Span, step: Duration) {
-  team = without_clashes(drawn, period, step)
+  team = without_mistakes(drawn, period, step)
   report = oncall.report(team, period)
   model = walk(team, period, step)
   expect report.timeline.map(shift => (shift.from, shift.until, describe(shift.cover)))
@@ -471,7 +471,7 @@ test "a search agrees with the model, and each candidate's relief is accepted" (
     until: WallTime { minute: max(during.until.minute, other.until.minute) },
   }
 
-  team = without_clashes(draw.team(change.zone, policy), period, 30m)
+  team = without_mistakes(draw.team(change.zone, policy), period, 30m)
   relieved = team.schedule.reliefs
     .filter(relief => share_a_minute(relief.during, during))
     .map(relief => relief.person)

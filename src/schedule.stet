@@ -2,7 +2,7 @@
 import ./cover { Cover, Policy, Role, is_planned }
 import ./layers { Layer }
 import ./names { Name }
-import ./reliefs { Relief, end_of_chain, in_force, last_reliever }
+import ./reliefs { Relief, end_of_chain, last_reliever }
 import ./swaps { Swap, holder_after, replacement }
 import ./wall { Minute, Span }
 
@@ -85,8 +85,9 @@ pub fn Schedule.cover_at(self, minute: Minute) -> Cover {
   }
 
   // Absences come last, so that someone who is brought in while absent is skipped like anyone else.
-  (swaps_in_force, reliefs_in_force) = (@swaps_at(minute), in_force(@reliefs, minute))
-  lines = changed(@lines_at(minute), swaps_in_force, reliefs_in_force)
+  swaps_in_force = swaps.in_force(@swaps, minute)
+  reliefs_in_force = reliefs.in_force(@reliefs, minute)
+  lines = with_places_passed_on(@lines_at(minute), swaps_in_force, reliefs_in_force)
   absent = @absent_at(minute)
   prove lines.flat_map(line => line) == order by { joined_lines(self, lines, minute, lines.size) }
   prove every person in absent { @is_absent(person, minute) }
@@ -103,7 +104,7 @@ pub spec fn Schedule.gives(self, cover: Cover, minute: Minute) -> Bool {
 }
 
 // Taking a swap out of a schedule changes no minute outside that swap, before it or after it.
-pub proof fn a_swap_shifts_no_other_turn(
+pub proof fn a_swap_changes_no_other_minute(
   with_swap: Schedule,
   without: Schedule,
   index: Size,
@@ -199,7 +200,7 @@ pub fn Schedule.next_change(self, now: Minute) -> Int {
   }
 
   prove every later: Minute {
-    if now <= later < next { @swaps_at(later) == @swaps_at(now) }
+    if now <= later < next { swaps.in_force(@swaps, later) == swaps.in_force(@swaps, now) }
   } by {
     if now <= later < next {
       filter_same(@swaps, swap => swap.during.has(later), swap => swap.during.has(now))
@@ -208,7 +209,9 @@ pub fn Schedule.next_change(self, now: Minute) -> Int {
 
   prove every relief in @reliefs { next <= relief.during.next_change(now) }
   prove every later: Minute {
-    if now <= later < next { in_force(@reliefs, later) == in_force(@reliefs, now) }
+    if now <= later < next {
+      reliefs.in_force(@reliefs, later) == reliefs.in_force(@reliefs, now)
+    }
   } by {
     if now <= later < next {
       filter_same(@reliefs, relief => relief.during.has(later), relief => relief.during.has(now))
@@ -222,15 +225,15 @@ fn Schedule.lines_at(self, minute: Minute) -> List<List<Name>> {
   @layers.map(layer => layer.line_at(minute))
 }
 
-fn Schedule.swaps_at(self, minute: Minute) -> List<Swap> {
-  @swaps.filter(swap => swap.during.has(minute))
-}
-
 fn Schedule.absent_at(self, minute: Minute) -> List<Name> {
   @absences.filter(absence => absence.during.has(minute)).map(absence => absence.person)
 }
 
-fn changed(lines: [List<Name>], swaps: [Swap], reliefs: [Relief]) -> List<List<Name>> {
+fn with_places_passed_on(
+  lines: [List<Name>],
+  swaps: [Swap],
+  reliefs: [Relief],
+) -> List<List<Name>> {
   lines.map(line => line.map(person => passed_on(person, swaps, reliefs)))
 }
 

@@ -1,13 +1,21 @@
 // One-off swaps. A swap renames people in the layers' lines while it lasts, and the layers never
 // hear of it.
 import ./names { Name }
-import ./wall { Span }
+import ./wall { Minute, Span }
 
 // Each of the two takes whatever place the other would have had, if any.
 pub data Swap { between: (Name, Name), during: Span }
   where between.0 != between.1, "must be between two different people"
 
-// Says that the swaps share a minute, and are between the same two people.
+// Says that no two swaps cancel out, as they would if they shared a minute and were between the
+// same two people.
+pub spec fn none_cancel_out(swaps: [Swap]) -> Bool {
+  every later, swap in swaps {
+    every earlier in 0..later { not swap.clashes_with(swaps[earlier]) }
+  }
+}
+
+// Says that the two swaps cancel out. Callers can use this and `undoes`, so both keep their names.
 pub spec fn Swap.clashes_with(self, other: Swap) -> Bool {
   pair = [other.between.0, other.between.1]
   pair.has(@between.0)
@@ -16,11 +24,16 @@ pub spec fn Swap.clashes_with(self, other: Swap) -> Bool {
       < min(@during.until.minute, other.during.until.minute)
 }
 
+// Returns true if the two swaps cancel out.
 pub fn Swap.undoes(self, other: Swap) -> Bool {
   claim result == @clashes_with(other)
 
   @during.overlaps(other.during)
     and (@between == other.between or (@between.1, @between.0) == other.between)
+}
+
+pub fn in_force(swaps: [Swap], minute: Minute) -> List<Swap> {
+  swaps.filter(swap => swap.during.has(minute))
 }
 
 // Who has this person's place once all of these swaps have been made.

@@ -62,7 +62,7 @@ pub fn Team.time_zone(self) -> Zone fails Problem {
 pub spec fn Team.is_valid(self) -> Bool {
   are_different_people(@people)
     and names_only(@schedule, @people)
-    and have_no_clash(@schedule.swaps)
+    and swaps.none_cancel_out(@schedule.swaps)
     and reliefs.have_no_overlap(@schedule.reliefs)
     and reliefs.have_no_loop(@schedule.reliefs)
 }
@@ -77,21 +77,15 @@ pub spec fn names_only(schedule: Schedule, people: [Name]) -> Bool {
     and (if schedule.last_resort is some(person) { people.has(person) })
 }
 
-spec fn have_no_clash(swaps: [Swap]) -> Bool {
-  every later, swap in swaps {
-    every earlier in 0..later { not swap.clashes_with(swaps[earlier]) }
-  }
-}
-
 // Fails with the first mistake that would give a wrong timeline without anyone noticing.
 pub fn Team.validate(self) fails Problem {
   claim succeeds == @is_valid()
 
   check_people(@people)
   check_names(@schedule, @people)
-  check_swaps(@schedule.swaps)
-  check_overlaps(@schedule.reliefs)
-  check_loops(@schedule.reliefs)
+  check_no_swaps_cancel_out(@schedule.swaps)
+  check_no_reliefs_overlap(@schedule.reliefs)
+  check_no_reliefs_loop(@schedule.reliefs)
 }
 
 // "Ann" and "ann" are taken for one person, who could otherwise be their own backup.
@@ -152,18 +146,18 @@ fn check_name(person: Name, people: Set<Name>, place: Str) {
 }
 
 // If both people write down the same swap, the second entry would swap them back.
-fn check_swaps(swaps: [Swap]) {
-  claim succeeds == have_no_clash(swaps)
+fn check_no_swaps_cancel_out(listed: [Swap]) {
+  claim succeeds == swaps.none_cancel_out(listed)
 
-  for later, swap in swaps {
-    if swaps[..later].find_where(other => swap.undoes(other)) is some(earlier) {
+  for later, swap in listed {
+    if listed[..later].find_where(other => swap.undoes(other)) is some(earlier) {
       fail Problem.swaps_cancel_out(earlier, later)
     }
   }
 }
 
 // With two relievers at once, the order of the list would decide which of them is called.
-fn check_overlaps(listed: [Relief]) {
+fn check_no_reliefs_overlap(listed: [Relief]) {
   claim succeeds == reliefs.have_no_overlap(listed)
 
   for later, relief in listed {
@@ -175,7 +169,7 @@ fn check_overlaps(listed: [Relief]) {
 
 // A loop would hand the places back to someone who is relieved. It can only form as a relief
 // starts.
-fn check_loops(listed: [Relief]) {
+fn check_no_reliefs_loop(listed: [Relief]) {
   proved require reliefs.have_no_overlap(listed)
 
   claim succeeds == reliefs.have_no_loop(listed)

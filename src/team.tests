@@ -59,9 +59,9 @@ test "the zone has to exist" {
 test "the same two people can swap back to back, but not twice at once" {
   monday = Swap { between: ("Ann", "Bo"), during: span("2027-03-01 09:00", "2027-03-02 09:00") }
   tuesday = Swap { between: ("Bo", "Ann"), during: span("2027-03-02 09:00", "2027-03-03 09:00") }
-  check_swaps([monday, tuesday, Swap { ..monday, between: ("Ann", "Cy") }])
-  expect check_swaps([monday, monday]) fails :swaps_cancel_out(0, 1)
-  expect check_swaps([
+  check_no_swaps_cancel_out([monday, tuesday, Swap { ..monday, between: ("Ann", "Cy") }])
+  expect check_no_swaps_cancel_out([monday, monday]) fails :swaps_cancel_out(0, 1)
+  expect check_no_swaps_cancel_out([
     tuesday,
     monday,
     Swap { ..tuesday, during: monday.during },
@@ -125,9 +125,9 @@ test "a relief has to name two different people of the team" {
 test "someone can be relieved back to back, but not twice at once" {
   thursday = relief("Cy", "Dee", "03-25 00:00", "03-26 00:00")
   friday = relief("Cy", "Bo", "03-26 00:00", "03-27 00:00")
-  check_overlaps([friday, thursday, Relief { ..thursday, person: "Ann" }])
-  expect check_overlaps([thursday, thursday]) fails :reliefs_overlap(0, 1)
-  expect check_overlaps([
+  check_no_reliefs_overlap([friday, thursday, Relief { ..thursday, person: "Ann" }])
+  expect check_no_reliefs_overlap([thursday, thursday]) fails :reliefs_overlap(0, 1)
+  expect check_no_reliefs_overlap([
     thursday,
     friday,
     relief("Cy", "Ann", "03-26 23:59", "03-28 00:00"),
@@ -135,7 +135,7 @@ test "someone can be relieved back to back, but not twice at once" {
 }
 
 test "a loop is blamed on a relief that's in it, and not on one that leads into it" {
-  expect check_loops([
+  expect check_no_reliefs_loop([
     relief("Ann", "Bo", "03-25 12:00", "03-26 00:00"),
     relief("Bo", "Cy", "03-25 00:00", "03-26 00:00"),
     relief("Cy", "Bo", "03-25 06:00", "03-26 00:00"),
@@ -143,7 +143,7 @@ test "a loop is blamed on a relief that's in it, and not on one that leads into 
 }
 
 test "reliefs that would go round are accepted if they're never all in force at once" {
-  check_loops([
+  check_no_reliefs_loop([
     relief("Ann", "Bo", "03-25 00:00", "03-25 12:00"),
     relief("Bo", "Cy", "03-25 06:00", "03-25 18:00"),
     relief("Cy", "Ann", "03-25 12:00", "03-26 00:00"),
