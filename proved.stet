@@ -143,29 +143,14 @@ pub proof fn a_candidate_is_as_shown(
   }
 }
 
-// A report has no gap, and no first without a second, while someone whom the policy may call is
-// there to take the place.
+// A report has no gap, and no first without a second, while someone is there to take the place whom
+// the policy may call. The same goes for whoever has the last resort's duty, while a layer applies.
 pub proof fn nobody_is_left_idle(team: Team, period: Span, moment: Moment, person: Name) {
   claim if report(team, period) returns found {
     minute = minute_at(moment, found.zone)
-    may_call = team.schedule.when_absent.may_call(person, team.schedule.order_at(minute))
-    is_there = not is_away(person, moment, team.schedule, found.zone)
-    every shift in found.timeline {
-      if shift.has(moment) and may_call and is_there { shift.cover.has_no_room_for(person) }
-    }
-  }
-
-  if report(team, period) returns found {
-    absent_means_away(team.schedule, found, period, moment, person)
-  }
-}
-
-// The same goes for whoever has the last resort's duty, while a layer applies.
-pub proof fn the_last_resort_fills_in(team: Team, period: Span, moment: Moment, person: Name) {
-  claim if report(team, period) returns found {
-    minute = minute_at(moment, found.zone)
-    may_call =
-      team.schedule.is_last_resort(person, minute) and not team.schedule.order_at(minute).is_empty()
+    order = team.schedule.order_at(minute)
+    may_call = team.schedule.when_absent.may_call(person, order)
+      or (team.schedule.is_last_resort(person, minute) and not order.is_empty())
     is_there = not is_away(person, moment, team.schedule, found.zone)
     every shift in found.timeline {
       if shift.has(moment) and may_call and is_there { shift.cover.has_no_room_for(person) }
@@ -295,6 +280,9 @@ pub proof fn whoever_is_on_call_has_one_statement(team: Team, period: Span, pers
   if report(team, period) returns found
       and found.timeline.first_where(shift => shift.cover.calls(person)) is some(shift) {
     minute = minute_at(shift.from, found.zone)
+
+    // The shift has the cover of its first minute, which calls only those who have a duty then.
+    prove shift.has(shift.from) and team.schedule.gives(shift.cover, minute)
     prove team.schedule.order_at(minute).has(person) or team.schedule.is_last_resort(person, minute)
     only_the_people_have_duties(team, minute)
     prove every i, statement in found.statements { statement.person == team.people[i] }

@@ -54,7 +54,30 @@ pub spec fn Policy.may_call(self, person: Name, order: [Name]) -> Bool {
 }
 
 // `lines` has a line for each layer, from the top down, which is empty if the layer doesn't apply.
-pub fn choose(lines: [List<Name>], absent: [Name], policy: Policy) -> Cover {
+// `last_resort` is whoever has that duty, and is skipped while absent like anyone else.
+pub fn choose(
+  lines: [List<Name>],
+  absent: [Name],
+  policy: Policy,
+  last_resort: Name? = none,
+) -> Cover {
+  by_policy = choose_by_policy(lines, absent, policy)
+  person = last_resort else return by_policy
+  if absent.has(person) { by_policy } else { by_policy.with_last_resort(person) }
+}
+
+// Gives the last resort the first place that the policy left empty. Time with no rotation is meant
+// to have nobody, and someone who is already first can't be their own backup.
+pub fn Cover.with_last_resort(take self, person: Name) -> Cover {
+  match self {
+    :uncovered(:all_absent) => :covered(Crew { first: person, second: none })
+    :covered(crew) if crew.second is none and crew.first != person =>
+      :covered(Crew { first: crew.first, second: person })
+    else => self
+  }
+}
+
+fn choose_by_policy(lines: [List<Name>], absent: [Name], policy: Policy) -> Cover {
   spec order = lines.flat_map(line => line)
 
   claim every person in absent { not result.calls(person) }
@@ -103,17 +126,6 @@ pub fn choose(lines: [List<Name>], absent: [Name], policy: Policy) -> Cover {
   second =
     (planned_second + stand_ins).first_where(person => person != first and not absent.has(person))
   :covered(Crew { first, second })
-}
-
-// Gives the last resort the first place that the policy left empty. Time with no rotation is meant
-// to have nobody, and someone who is already first can't be their own backup.
-pub fn Cover.with_last_resort(take self, person: Name) -> Cover {
-  match self {
-    :uncovered(:all_absent) => :covered(Crew { first: person, second: none })
-    :covered(crew) if crew.second is none and crew.first != person =>
-      :covered(Crew { first: crew.first, second: person })
-    else => self
-  }
 }
 
 proof fn who_is_planned(order: [Name]) {

@@ -29,23 +29,24 @@ pub spec fn Schedule.adds(self, relief: Relief, usual: Schedule) -> Bool {
 // Everyone in the layers that apply, from the top down and in turn, once the swaps and then the
 // reliefs have been made.
 pub spec fn Schedule.order_at(self, minute: Minute) -> [Name] {
-  @layers.flat_map(layer => @changed_line(layer, minute))
+  @layers.flat_map(layer => @holders_in(layer, minute))
 }
 
-spec fn Schedule.changed_line(self, layer: Layer, minute: Minute) -> [Name] {
-  swaps_in_force = @swaps.filter(swap => swap.during.has(minute))
-  reliefs_in_force = @reliefs.filter(relief => relief.during.has(minute))
-  layer.line_due(minute)
-    .map(person => end_of_chain(holder_after(person, swaps_in_force), reliefs_in_force))
+spec fn Schedule.holders_in(self, layer: Layer, minute: Minute) -> [Name] {
+  layer.line_due(minute).map(person => @holder_for(person, minute))
 }
 
 // Says that the person has the last resort's duty, once the swaps and then the reliefs have been
 // made.
 pub spec fn Schedule.is_last_resort(self, person: Name, minute: Minute) -> Bool {
+  @last_resort is some(named) and person == @holder_for(named, minute)
+}
+
+// Who has this person's duties in that minute: swaps are made first, and then reliefs.
+spec fn Schedule.holder_for(self, person: Name, minute: Minute) -> Name {
   swaps_in_force = @swaps.filter(swap => swap.during.has(minute))
   reliefs_in_force = @reliefs.filter(relief => relief.during.has(minute))
-  @last_resort is some(named)
-    and person == end_of_chain(holder_after(named, swaps_in_force), reliefs_in_force)
+  end_of_chain(holder_after(person, swaps_in_force), reliefs_in_force)
 }
 
 pub spec fn Schedule.is_absent(self, person: Name, minute: Minute) -> Bool {
@@ -88,14 +89,11 @@ pub fn Schedule.cover_at(self, minute: Minute) -> Cover {
   swaps_in_force = swaps.in_force(@swaps, minute)
   reliefs_in_force = reliefs.in_force(@reliefs, minute)
   lines = with_places_passed_on(@lines_at(minute), swaps_in_force, reliefs_in_force)
+  last_resort = @last_resort.map(named => passed_on(named, swaps_in_force, reliefs_in_force))
   absent = @absent_at(minute)
   prove lines.flat_map(line => line) == order by { joined_lines(self, lines, minute, lines.size) }
   prove every person in absent { @is_absent(person, minute) }
-  by_policy = cover.choose(lines, absent, @when_absent)
-
-  named = @last_resort else return by_policy
-  on_duty = passed_on(named, swaps_in_force, reliefs_in_force)
-  if absent.has(on_duty) { by_policy } else { by_policy.with_last_resort(on_duty) }
+  cover.choose(lines, absent, @when_absent, last_resort)
 }
 
 // Says that this is the schedule's cover for the minute.
@@ -244,10 +242,10 @@ fn passed_on(person: Name, swaps: [Swap], reliefs: [Relief]) -> Name {
 
 proof fn joined_lines(schedule: Schedule, lines: [List<Name>], minute: Minute, count: Int) {
   require 0 <= count <= lines.size, lines.size == schedule.layers.size
-  require every i, line in lines { line == schedule.changed_line(schedule.layers[i], minute) }
+  require every i, line in lines { line == schedule.holders_in(schedule.layers[i], minute) }
 
   claim lines[..count].flat_map(line => line)
-    == schedule.layers[..count].flat_map(layer => schedule.changed_line(layer, minute))
+    == schedule.layers[..count].flat_map(layer => schedule.holders_in(layer, minute))
 
   if count > 0 { joined_lines(schedule, lines, minute, count - 1) }
 }
