@@ -53,12 +53,14 @@ pub fn Team.has_misleading_zone(self) -> Bool {
   @zone == "EST" or @zone == "MST" or @zone.contains("GMT")
 }
 
+// Refuses a zone that's unknown or misleading. This is the only check of the zone.
 pub fn Team.time_zone(self) -> Zone fails Problem {
   named = tzdata.load(@zone) else fail Problem.unknown_zone(@zone)
   if @has_misleading_zone() { fail Problem.misleading_zone(@zone) }
   named
 }
 
+// Says that `validate` finds no mistake, so it says nothing about the zone.
 pub spec fn Team.is_valid(self) -> Bool {
   are_different_people(@people)
     and names_only(@schedule, @people)
@@ -77,7 +79,9 @@ pub spec fn names_only(schedule: Schedule, people: [Name]) -> Bool {
     and (if schedule.last_resort is some(person) { people.has(person) })
 }
 
-// Fails with the first mistake that would give a wrong timeline without anyone noticing.
+// Fails with the first mistake in the people or the schedule that would give a wrong timeline
+// without anyone noticing. It doesn't look at the zone, so a team in EST passes. `time_zone`
+// refuses that one, and a report calls both, in that order.
 pub fn Team.validate(self) fails Problem {
   claim succeeds == @is_valid()
 

@@ -56,6 +56,12 @@ test "the zone has to exist" {
     == `"zone": Europe/Londres isn't a time zone, such as Europe/London`
 }
 
+test "a misleading zone passes validate, and is refused by time_zone" {
+  team = Team { ..Team.from_json(example), zone: "EST" }
+  expect team.validate() succeeds
+  expect team.time_zone() fails :misleading_zone("EST")
+}
+
 test "the same two people can swap back to back, but not twice at once" {
   monday = Swap { between: ("Ann", "Bo"), during: span("2027-03-01 09:00", "2027-03-02 09:00") }
   tuesday = Swap { between: ("Bo", "Ann"), during: span("2027-03-02 09:00", "2027-03-03 09:00") }
