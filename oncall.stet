@@ -9,7 +9,7 @@ must only panic explicitly
 import time
 import tzdata
 import zone { Zone }
-import ./src/clock { is_during, minute_at, moment_of }
+import ./src/clock { is_during, moment_of }
 import ./src/cover
 import ./src/layers
 import ./src/names

@@ -167,10 +167,12 @@ pub proof fn the_relieved_are_in_no_line(schedule: Schedule, relief: Relief, min
 // Returns a minute after `now`, before which the cover stays the same.
 pub fn Schedule.next_change(self, now: Minute) -> Int {
   claim result > now
-  claim every absence in @absences { result <= absence.during.next_change(now) }
   claim every later: Minute {
     if now <= later < result and @cover_at(now) returns _ { @gives(@cover_at(now), later) }
   }
+
+  // No proof here needs this, but a caller's may, and it doesn't follow from the claim above.
+  claim every absence in @absences { result <= absence.during.next_change(now) }
 
   var next = Int.max_value()
   for layer in @layers { next = min(next, layer.next_change(now)) }

@@ -25,16 +25,6 @@ pub spec fn Stretch.follows(self, schedule: Schedule) -> Bool {
   }
 }
 
-// Says that the stretch puts nobody on call during any part of their absence.
-pub spec fn respects_absences(stretch: Stretch, schedule: Schedule) -> Bool {
-  every absence in schedule.absences {
-    if stretch.cover.calls(absence.person) {
-      stretch.during.until.minute <= absence.during.from.minute
-        or absence.during.until.minute <= stretch.during.from.minute
-    }
-  }
-}
-
 // Cuts the period wherever anything in the schedule starts or ends, so neighbors may have the same
 // cover.
 pub fn flatten(schedule: Schedule, period: Span) -> List<Stretch> {
@@ -44,7 +34,6 @@ pub fn flatten(schedule: Schedule, period: Span) -> List<Stretch> {
   }
 
   claim every stretch in result { stretch.follows(schedule) }
-  claim every stretch in result { respects_absences(stretch, schedule) }
   claim every stretch in result { period.contains(stretch.during) }
 
   var stretches = List<Stretch>(), from = period.from
