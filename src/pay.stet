@@ -36,8 +36,8 @@ PayTooLarge is Shown {
   fn text(self) -> Text { "the pay for {@person} is too large to work out" }
 }
 
-// A rate's units are hundredths of a cent an hour, so microseconds times those come to this in a
-// cent.
+// An exact price is a time in microseconds, multiplied by a rate in hundredths of a cent an hour.
+// Dividing it by the microseconds in an hour, and by 100, gives cents.
 const price_units_per_cent = 3_600_000_000 * 100
 
 pub fn Terms.calendar(self) -> Calendar {

@@ -8,6 +8,11 @@ import ./timeline { Stretch }
 import ./wall { Minute, Span, WallTime }
 import ./week { Weekday }
 
+// Stet's own limits, in microseconds. Sums of Durations are clamped to their range, so the proofs
+// have to show that no total leaves it.
+const moment_limit = 1 << 59    // No Moment is further than this from 1970.
+const duration_limit = 1 << 60  // No Duration is longer than this.
+
 pub type DayKind = weekday | weekend | holiday
 
 // Each day runs from midnight to midnight.
@@ -112,9 +117,10 @@ pub fn tally(stretches: [Stretch], calendar: Calendar, in_zone: Zone) -> Tally {
   totals
 }
 
-// No total can be more than this by that time, so none reaches the limit of a Duration.
+// The microseconds since the earliest Moment. No total can be more than this by that time, and this
+// is never over `duration_limit`.
 spec fn since_ever(wall_time: WallTime, in_zone: Zone) -> Int {
-  moment_of(wall_time, in_zone).micros() + (1 << 59)
+  moment_of(wall_time, in_zone).micros() + moment_limit
 }
 
 fn Tally.add_stretch(edit self, stretch: Stretch, calendar: Calendar, in_zone: Zone) {
@@ -158,7 +164,7 @@ fn Tally.add_stretch(edit self, stretch: Stretch, calendar: Calendar, in_zone: Z
 
 fn Tally.add(edit self, cover: Cover, kind: DayKind, length: Duration) {
   proved require length >= 0s
-  proved require every duty: Duty { 0 <= @time_for(duty) <= (1 << 60) - length.micros() }
+  proved require every duty: Duty { 0 <= @time_for(duty) <= duration_limit - length.micros() }
 
   claim every duty: Duty {
     @time_for(duty)
@@ -216,9 +222,9 @@ fn TimeSpent.add(edit self, kind: DayKind, length: Duration) {
   }
 }
 
-fn Calendar.kind_of_day(self, moment: WallTime) -> DayKind {
-  claim result == @kind_at(moment.minute)
+fn Calendar.kind_of_day(self, wall_time: WallTime) -> DayKind {
+  claim result == @kind_at(wall_time.minute)
 
-  if @holidays.has(moment.date()) { return :holiday }
-  if @weekend.has(week.weekday_at(moment.minute)) { :weekend } else { :weekday }
+  if @holidays.has(wall_time.date()) { return :holiday }
+  if @weekend.has(week.weekday_at(wall_time.minute)) { :weekend } else { :weekday }
 }
