@@ -29,7 +29,7 @@ def overlap(a, b):
     return a["from"] < b["until"] and b["from"] < a["until"]
 
 
-def run(*options):
+def run(team, *options):
     with tempfile.NamedTemporaryFile("w") as file:
         json.dump(team, file)
         file.flush()
@@ -40,8 +40,18 @@ def run(*options):
 
 pairs = [[a, b] for a in PEOPLE for b in PEOPLE if a < b]
 absences = [{"person": rng.choice(PEOPLE), "during": draw_span()} for _ in range(6000)]
+swaps = [{"between": pair, "during": draw_span()} for pair in pairs]
+
+# Each is by someone later in the list, so there are chains but no loops. Person 0 is never relieved.
+reliefs = []
+while len(reliefs) < 2000:
+    person, by = (PEOPLE[number] for number in sorted(rng.sample(range(1, 60), 2)))
+    during = draw_span()
+    if not any(other["person"] == person and overlap(other["during"], during) for other in reliefs):
+        reliefs.append({"person": person, "by": by, "during": during})
+
 weekend = {"from": "Fri 18:00", "until": "Mon 09:00"}
-team = {
+BUSY_TEAM = {
     "zone": "UTC",
     "people": PEOPLE,
     "schedule": {
@@ -49,7 +59,8 @@ team = {
             {"people": PEOPLE[:20], "starts": "2027-01-01 18:00", "turn": "1w", "only": [weekend]},
             {"people": PEOPLE, "starts": "2027-01-01 09:00", "turn": "12h"},
         ],
-        "swaps": [{"between": pair, "during": draw_span()} for pair in pairs],
+        "swaps": swaps,
+        "reliefs": reliefs,
         "absences": absences,
         "when_absent": "backup_only",
     },
@@ -59,13 +70,10 @@ team = {
     },
 }
 
-# Each is by someone later in the list, so there are chains but no loops. Person 0 is never relieved.
-reliefs = team["schedule"]["reliefs"] = []
-while len(reliefs) < 2000:
-    person, by = (PEOPLE[number] for number in sorted(rng.sample(range(1, 60), 2)))
-    during = draw_span()
-    if not any(other["person"] == person and overlap(other["during"], during) for other in reliefs):
-        reliefs.append({"person": person, "by": by, "during": during})
+
+def busy_team_with(**changes):
+    """Returns the busy team with these fields of its schedule replaced."""
+    return {**BUSY_TEAM, "schedule": {**BUSY_TEAM["schedule"], **changes}}
 
 
 def check(report):
@@ -93,15 +101,13 @@ def check(report):
 
 
 decade = ["--from", "2027-01-01", "--to", "2036-12-31"]
-without = run(*decade)
+without = run(BUSY_TEAM, *decade)
 check(without)
 
 # The last resort is in the layers, and has swaps, reliefs and absences like anyone else.
-team["schedule"]["last_resort"] = PEOPLE[30]
-named = run(*decade)
+named = run(busy_team_with(last_resort=PEOPLE[30]), *decade)
 check(named)
 assert len(named["uncovered"]) < len(without["uncovered"])
-del team["schedule"]["last_resort"]
 
 
 def seconds(some_shifts):
@@ -110,13 +116,13 @@ def seconds(some_shifts):
 
 year = ["--from", "2030-01-01", "--to", "2030-12-31"]
 leave = {"from": "2030-06-01 09:00", "until": "2030-07-01 09:00"}
-found = run(*year, "--relieve", PEOPLE[0], "--start", leave["from"], "--end", leave["until"])
+found = run(BUSY_TEAM, *year, "--relieve", PEOPLE[0], "--start", leave["from"], "--end", leave["until"])
 busy = {away["person"] for away in absences + reliefs if overlap(away["during"], leave)}
 
 rows = []
 for by in (person for person in PEOPLE[1:] if person not in busy):
-    team["schedule"]["reliefs"] = reliefs + [{"person": PEOPLE[0], "by": by, "during": leave}]
-    timeline = run(*year)["timeline"]
+    relief = {"person": PEOPLE[0], "by": by, "during": leave}
+    timeline = run(busy_team_with(reliefs=reliefs + [relief]), *year)["timeline"]
     runs = [seconds(group) for first, group in itertools.groupby(timeline, lambda s: s["first"]) if first == by]
     rows.append({
         "person": by,
