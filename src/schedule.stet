@@ -89,10 +89,10 @@ pub fn Schedule.cover_at(self, minute: Minute) -> Cover {
   swaps_in_force = swaps.in_force(@swaps, minute)
   reliefs_in_force = reliefs.in_force(@reliefs, minute)
   lines = with_places_passed_on(@lines_at(minute), swaps_in_force, reliefs_in_force)
-  last_resort = @last_resort.map(named => passed_on(named, swaps_in_force, reliefs_in_force))
   absent = @absent_at(minute)
   prove lines.flat_map(line => line) == order by { joined_lines(self, lines, minute, lines.size) }
   prove every person in absent { @is_absent(person, minute) }
+  last_resort = @last_resort.map(named => passed_on(named, swaps_in_force, reliefs_in_force))
   cover.choose(lines, absent, @when_absent, last_resort)
 }
 
