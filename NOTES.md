@@ -25,7 +25,7 @@
 - A layer's turns keep passing while it's hidden by another, or outside its windows.
 - Someone who is listed twice in a layer gets two turns.
 - A missed turn isn't made up later.
-- A minute never has a second without a first.
+- A minute with a first and no second isn't uncovered. No minute has a second alone.
 - Each gap says whether no layer applied, or everyone who could be called was absent, including any
   last resort.
 

@@ -115,6 +115,11 @@ test "a misspelled field is refused" {
   expect complaint(`"only"`, `"onyl"`).contains("onyl isn't allowed here")
 }
 
+test "json.decode skips a misspelled field, as README.md warns" {
+  misspelled = example_with(`"absences"`, `"absenses"`)
+  expect json.decode<Team>(misspelled).schedule.absences.is_empty()
+}
+
 test "a relief has to name two different people of the team" {
   (names, why) = each(
     (`"person": "Ann", "by": "Ann"`, "must be by someone else"),
