@@ -87,6 +87,7 @@ pub proof fn a_relief_changes_nothing_outside_it(
 
     if is_during(moment, periods.0, relieved.zone)
         and not is_during(moment, during, relieved.zone) {
+      // As for a swap, the moment is outside the relief on the wall clock too.
       prove not during.has(minute)
       schedule.a_relief_changes_no_other_minute(
         with_relief.schedule, without.schedule, index, minute,
@@ -285,7 +286,6 @@ pub proof fn whoever_is_on_call_has_one_statement(team: Team, period: Span, pers
     prove shift.has(shift.from) and team.schedule.gives(shift.cover, minute)
     prove team.schedule.order_at(minute).has(person) or team.schedule.is_last_resort(person, minute)
     only_the_people_have_duties(team, minute)
-    prove every i, statement in found.statements { statement.person == team.people[i] }
 
     one_statement_each(found.statements, person)
     if team.people.find(person) is some(place) { prove found.statements[place].person == person }

@@ -79,7 +79,7 @@ pub proof fn only_one_timeline(
   if are_timeline(one, schedule, start, end, in_zone)
       and are_timeline(other, schedule, start, end, in_zone) {
     last_shift(one, schedule, start, end, in_zone)
-    last_shift(other, schedule, start, end, in_zone)
+    last_shift(other, schedule, start, end, in_zone)  // The argument is the same for both.
     if one.last() is some(a) and other.last() is some(b) {
       prove a.has(end - 1us) and b.has(end - 1us)
       prove a.cover == b.cover
@@ -87,7 +87,9 @@ pub proof fn only_one_timeline(
       // If one began sooner, it would have the moment before the other, when the cover was
       // different.
       prove if a.from < b.from { a.has(b.from - 1us) }
-      prove if b.from < a.from { b.has(a.from - 1us) }
+      prove if b.from < a.from { b.has(a.from - 1us) }  // Nor can the other begin sooner.
+
+      // So the last shifts are the same, which leaves those before them.
       prove a == b
       only_one_timeline(
         one[..one.size - 1],
